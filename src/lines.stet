@@ -1,0 +1,27 @@
+// What the editors' files have in common: lines of fields, comments, and mistakes to report.
+import unicode
+
+// Something that an editor has to mend in one of the files.
+pub data Mistake { line: Int, message: Text }
+
+// A line that isn't blank or just a comment.
+pub data Line { number: Int, fields: List<Str> } where fields.size > 0
+
+pub fn Line.mistake(self, message: Str) -> Mistake { Mistake { line: @number, message } }
+
+// Splits each line at its spaces. A field that begins with # starts a comment.
+pub fn split(source: Str) -> List<Line> {
+  var found = List<Line>()
+  for index, text in source.lines() {
+    var fields = unicode.words(text)
+    if fields.find_where(field => field.starts_with("#")) is some(at) { fields.truncate(at) }
+    if not fields.is_empty() { found.push(Line { number: index + 1, fields }) }
+  }
+
+  found
+}
+
+test "comments and blank lines are dropped, but still counted" {
+  expect split("# about\r\n\r\n a\tb # c\r\n\"#\"")
+    == [Line { number: 3, fields: ["a", "b"] }, Line { number: 4, fields: ["\"#\""] }]
+}
