@@ -24,6 +24,8 @@ pub fn parse(source: Str) -> Alphabet {
   Alphabet { letters }
 }
 
+pub fn Alphabet.has(self, text: Str) -> Bool { @letters.any(letter => letter == text) }
+
 // The longest letter that the word begins with, or none if it begins with no letter of the
 // alphabet.
 pub fn Alphabet.first_letter(self, word: Str) -> Letter? {
