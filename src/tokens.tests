@@ -1,0 +1,55 @@
+// Each sentence, with a space between its tokens.
+fn sentences(article: Str) -> List<Text> {
+  var found = List<Text>()
+  each_sentence(article, sentence => found.push(sentence.map(token => token.text).join(" ")))
+  found
+}
+
+test "a sentence ends at its mark or at a blank line" {
+  expect sentences("Un, dau. Tri?\r\n \r\nPennawd\n\npedwar\npump")
+    == ["Un , dau .", "Tri ?", "Pennawd", "pedwar pump"]
+  expect sentences(each("", " \n\n")).is_empty()
+}
+
+test "an apostrophe is part of a word only between its letters" {
+  expect sentences("'Mae'r gath' ‘i’r dref’") == ["' Mae'r gath ' ‘ i’r dref ’"]
+}
+
+test "compounds, numbers and addresses stay whole" {
+  word = each("pêl-droed", "7.30", "post@papur.cymru/tŷ_bach", "Caer\u{ad}dydd", "ty\u{302}")
+  expect sentences("i\u{a0}{word}.") == ["i {word} ."]
+  expect is_one_word(word)
+}
+
+test "marks and phrases aren't words" {
+  expect not is_one_word(each("", ",", "dau air", "ayb.", "'r"))
+}
+
+test "each half of a split word knows its column" {
+  (head, ending) = split_line("  tŷ’r", 1)[0].split_at(3)
+  expect (head.text, head.column, head.follows_space) == ("tŷ", 3, true)
+  expect (ending.text, ending.column, ending.follows_space) == ("’r", 5, false)
+}
+
+table Piece  | text: Str {
+  letter     | "a"
+  accented   | "ŵ"
+  apostrophe | "’"
+  stop       | "."
+  space      | " "
+  line_break | "\n"
+}
+
+test "nothing is lost, and each token is where it says it is" (pieces: List<Piece>) {
+  article = pieces.map(piece => piece.text).join("")
+  var seen = ""
+  each_sentence(article, sentence => {
+    for token in sentence {
+      rest = article.lines()[token.line - 1].char_list()[token.column - 1..]
+      expect rest.first_items(token.text.char_count()) == token.text.char_list()
+      seen += token.text
+    }
+  })
+
+  expect seen == article.replace(" ", "").replace("\n", "")
+}
