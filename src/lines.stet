@@ -11,7 +11,7 @@ pub fn Line.mistake(self, message: Str) -> Mistake { Mistake { line: @number, me
 
 // Checks the name of a tag, a mutation, a set or a rule, so that a rule can't misread it.
 pub fn Line.name(self, field: Str) -> Text {
-  if field is "not" | "past" {
+  if field is "not" | "skipping" {
     fail @mistake("'{field}' is a keyword, so it can't be a name")
   }
 
@@ -46,5 +46,5 @@ test "comments and blank lines are dropped, but still counted" {
 test "a name can't look like another part of a rule" {
   line = Line { number: 1, fields: ["x"] }
   expect line.name("ôl-3") == "ôl-3"
-  expect line.name(each("", "not", "past", "ll-", "a|b", "\"a\"", "noun,")) fails Mistake { .. }
+  expect line.name(each("", "not", "skipping", "ll-", "a|b", "\"a\"", "noun,")) fails Mistake { .. }
 }

@@ -23,3 +23,5 @@ pub fn normalize(written: Str) -> Text {
 
   unicode.nfc(plain)
 }
+
+pub fn has_capital(written: Str) -> Bool { written.char_list().any(char => unicode.is_upper(char)) }

@@ -1,0 +1,36 @@
+import ./samples
+
+fn readings_of(written: Str, words_file: Str = samples.words_file) -> List<Text> {
+  parse(words_file, samples.changes()).readings(written).map(reading => reading.describe())
+}
+
+test "a word has a reading for each line and mutation that could spell it" {
+  expect readings_of("Cân") == [`"cân" noun fem`, `"cân" verb`]
+  expect readings_of("nghath") == [`"cath" noun fem nasal`]
+  expect readings_of("ardd") == [`"gardd" noun fem soft`]
+  expect readings_of("Fôn") == [`"bôn" noun masc soft`, `"môn" place soft`]
+}
+
+test "a name is only found with a capital" { expect readings_of("fôn") == [`"bôn" noun masc soft`] }
+
+test "a spelling that the table can't give is unknown" {
+  expect readings_of(each("ghwaer", "êm", "can", "cathod")).is_empty()
+}
+
+test "a line that's repeated counts once" {
+  expect readings_of("gi", "ci noun\nci noun") == [`"ci" noun soft`]
+}
+
+test "a word is never mutated to nothing" { expect readings_of("", "g noun").is_empty() }
+
+fn mistake_in(source: Str) -> Text {
+  _ = parse(source, samples.changes()) catch mistake { return "{mistake.line}: {mistake.message}" }
+  "accepted"
+}
+
+test "mistakes in the word list are explained" {
+  expect mistake_in("ci noun\ncath") == "2: 'cath' needs a tag, as in: cath noun"
+  expect mistake_in("cath, noun") == "1: 'cath,' isn't one word, or an ending such as 'r"
+  expect mistake_in("gath noun soft") == "1: 'soft' is a mutation, so it can't be a tag"
+  expect mistake_in("ddim not") == "1: 'not' is a keyword, so it can't be a name"
+}

@@ -1,0 +1,47 @@
+// A little Welsh for the other tests to share.
+import ./alphabet
+import ./lexicon { Lexicon }
+import ./mutations { Table }
+
+pub const alphabet_file = "a b c ch d dd e f ff g ng h i l ll m n o p ph r rh s t th u w y"
+
+pub const mutations_file = """
+  letter  soft    nasal  aspirate
+  t       d       nh     th
+  c       g       ngh    ch
+  b       f       m      .
+  d       dd      n      .
+  g       (drop)  ng     .
+  m       f       .      .
+  ll      l       .      .
+  """
+
+pub const words_file = """
+  y article
+  'r article
+  i prep
+  ei his
+  ei her
+  fy my
+  mae verb fixed
+  cath noun fem
+  chwaer noun fem
+  llong noun fem
+  gardd noun fem
+  gêm noun fem fixed
+  cân noun fem
+  cân verb
+  ci noun masc
+  bôn noun masc
+  Môn place
+  bach adj
+  du adj
+  glas adj
+  glas noun masc
+  """
+
+pub fn changes() -> Table {
+  mutations.parse(mutations_file, alphabet.parse(alphabet_file))
+}
+
+pub fn word_list() -> Lexicon { lexicon.parse(words_file, changes()) }
