@@ -2,6 +2,8 @@
 import ./alphabet
 import ./lexicon { Lexicon }
 import ./mutations { Table }
+import ./tokens
+import ./words { Word }
 
 pub const alphabet_file = "a b c ch d dd e f ff g ng h i l ll m n o p ph r rh s t th u w y"
 
@@ -45,3 +47,9 @@ pub fn changes() -> Table {
 }
 
 pub fn word_list() -> Lexicon { lexicon.parse(words_file, changes()) }
+
+pub fn sentence(text: Str) -> List<Word> {
+  var found = List<Word>()
+  tokens.each_sentence(text, written => found.append(words.look_up(written, word_list())))
+  found
+}

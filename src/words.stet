@@ -1,0 +1,46 @@
+// A word in a sentence, with the readings that it may still have.
+import unicode
+import ./lexicon { Lexicon, Reading }
+import ./tokens { Token }
+import ./writing
+
+pub type Word { pub readonly token: Token, pub readonly readings: List<Reading> }
+
+pub fn Word.is_unknown(self) -> Bool { @readings.is_empty() }
+
+// Gives each token all of its readings.
+pub fn look_up(sentence: [Token], word_list: Lexicon) -> List<Word> {
+  var found = List<Word>()
+  for token in sentence {
+    whole = Word(token, word_list)
+    if whole.is_unknown() and find_ending(token.text, word_list) is some(at) {
+      (head, ending) = token.split_at(at)
+      found.push(Word(head, word_list))
+      found.push(Word(ending, word_list))
+    } else {
+      found.push(whole)
+    }
+  }
+
+  found
+}
+
+fn Word.new(take token: Token, word_list: Lexicon) -> Word {
+  readings: List<Reading> = match token.kind {
+    :word => word_list.readings(token.text)
+    :mark => [lexicon.punctuation(token.text)]
+  }
+
+  Word { token, readings }
+}
+
+// Where a listed ending begins, such as the 'r of "mae'r".
+fn find_ending(written: Str, word_list: Lexicon) -> Size? {
+  for (at, char) in unicode.char_indices(written) {
+    if writing.is_apostrophe(char) and not word_list.readings(written[at..]).is_empty() {
+      return at
+    }
+  }
+
+  none
+}

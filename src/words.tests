@@ -1,0 +1,14 @@
+import ./samples
+
+// Each word, and how many readings it has.
+fn counts(text: Str) -> Text {
+  samples.sentence(text).map(word => "{word.token.text}:{word.readings.size}").join(" ")
+}
+
+test "a listed ending is a word of its own" {
+  expect counts("Mae’r gân, heno'r") == "Mae:1 ’r:1 gân:2 ,:1 heno:0 'r:1"
+}
+
+test "a word with any other apostrophe is unknown as a whole" {
+  expect counts("cath's i'rallt") == "cath's:0 i'rallt:0"
+}
