@@ -73,6 +73,13 @@ pub fn Lexicon.readings(self, written: Str) -> List<Reading> {
   listed.filter(reading => not reading.entry.needs_capital or writing.has_capital(written))
 }
 
+pub fn Lexicon.has_tag(self, tag: Str) -> Bool { @tags.has(tag) }
+
+// Whether a line of the list has this word, which is already normalized.
+pub fn Lexicon.has_word(self, word: Str) -> Bool {
+  @by_spelling.get(word) is some(listed) and listed.any(reading => reading.mutation == radical)
+}
+
 pub fn punctuation(mark: Str) -> Reading {
   word = writing.normalize(mark)
   entry = Entry { word, first_letter: none, tags: [punctuation_tag], needs_capital: false }

@@ -1,0 +1,105 @@
+// Patterns, with which a rule picks out readings, as in: noun fem not ll-|rh-
+import ./lexicon { Lexicon, Reading }
+import ./lines { Line }
+import ./mutations { Table }
+import ./writing
+
+pub type Feature = tag(Text) | word(Text) | first_letter(Text) | mutation(Text)
+
+// Asks for any one of its choices, or if it's negated, for none of them.
+pub data Term { choices: List<Feature>, is_negated: Bool }
+
+pub data Pattern { terms: List<Term> }
+
+pub fn Pattern.matches(self, reading: Reading) -> Bool {
+  @terms.all(term => term.choices.any(feature => has_feature(reading, feature)) != term.is_negated)
+}
+
+fn has_feature(reading: Reading, feature: Feature) -> Bool {
+  match feature {
+    :tag(tag) => reading.entry.tags.has(tag)
+    :word(word) => reading.entry.word == word
+    :first_letter(letter) => reading.entry.first_letter is some(first) and first == letter
+    :mutation(mutation) => reading.mutation == mutation
+  }
+}
+
+// All that a pattern may name. Anything else is refused, since a typo would quietly never match.
+pub type Vocabulary { changes: read Table, word_list: read Lexicon, sets: Map<Text, List<Feature>> }
+
+pub fn Vocabulary.new(changes: Table, word_list: Lexicon) -> Vocabulary {
+  Vocabulary { changes, word_list, sets: Map() }
+}
+
+// Reads a line such as: set vowel = a- e- i-
+pub fn Vocabulary.define_set(edit self, line: Line) {
+  if line.fields is not [_, _, "=", _, ..] {
+    fail line.mistake("expected a name and its members, as in: set nominal = noun place")
+  }
+
+  name = line.name(line.fields[1])
+  if @sets.has(name) or @changes.has(name) or @word_list.has_tag(name) {
+    fail line.mistake("the name '{name}' is taken")
+  }
+
+  var members = List<Feature>()
+  for field in line.fields[3..] { members.append(@choices(line, field)) }
+  @sets[name] = members
+}
+
+// Reads some of a line's fields as a pattern.
+pub fn Vocabulary.pattern(self, line: Line, fields: [Str]) -> Pattern {
+  var terms = List<Term>(), is_negated = false
+  for field in fields {
+    if field == "not" and not is_negated {
+      is_negated = true
+    } else {
+      terms.push(Term { choices: @choices(line, field), is_negated })
+      is_negated = false
+    }
+  }
+
+  if terms.is_empty() or is_negated {
+    fail line.mistake("expected something to match, such as a tag")
+  }
+
+  Pattern { terms }
+}
+
+fn Vocabulary.choices(self, line: Line, field: Str) -> List<Feature> {
+  var choices = List<Feature>()
+  for text in field.split('|') {
+    if @sets.get(text) is some(members) {
+      for member in members { choices.push_unique(member) }
+    } else {
+      choices.push_unique(@feature(line, text))
+    }
+  }
+
+  choices
+}
+
+fn Vocabulary.feature(self, line: Line, text: Str) -> Feature {
+  if text.is_empty() {
+    fail line.mistake("| needs a choice on each side, with no spaces")
+  }
+
+  if text.strip_prefix("\"")?.strip_suffix("\"") is some(quoted) {
+    word = writing.normalize(quoted)
+    if not @word_list.has_word(word) { fail line.mistake("{text} isn't in the word list") }
+    return :word(word)
+  }
+
+  if text.strip_suffix("-") is some(start) {
+    letter = writing.normalize(start)
+    if not @changes.alphabet.has(letter) {
+      fail line.mistake("'{start}' isn't a letter of the alphabet")
+    }
+
+    return :first_letter(letter)
+  }
+
+  if @changes.has(text) { return :mutation(text) }
+  if @word_list.has_tag(text) { return :tag(text) }
+  fail line.mistake("'{text}' isn't a tag, a mutation or an earlier set")
+}
