@@ -2,6 +2,7 @@
 import ./alphabet
 import ./lexicon { Lexicon }
 import ./mutations { Table }
+import ./rules { Rule }
 import ./tokens
 import ./words { Word }
 
@@ -53,3 +54,5 @@ pub fn sentence(text: Str) -> List<Word> {
   tokens.each_sentence(text, written => found.append(words.look_up(written, word_list())))
   found
 }
+
+pub fn rules_of(source: Str) -> List<Rule> { rules.parse(source, changes(), word_list()) }
