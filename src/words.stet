@@ -1,12 +1,33 @@
 // A word in a sentence, with the readings that it may still have.
 import unicode
 import ./lexicon { Lexicon, Reading }
+import ./patterns { Pattern }
 import ./tokens { Token }
 import ./writing
 
-pub type Word { pub readonly token: Token, pub readonly readings: List<Reading> }
+pub type Word {
+  pub readonly token: Token,
+  pub readonly readings: List<Reading>,
+  pub readonly removed: List<Removal> = [],
+}
+  // A word that has lost a reading still has one.
+  claim if @removed.size > 0 { @readings.size > 0 }
+
+pub data Removal { reading: Reading, rule_index: Size }
 
 pub fn Word.is_unknown(self) -> Bool { @readings.is_empty() }
+
+// Removes the readings that match the pattern, or the ones that don't.
+pub fn Word.remove(edit self, pattern: Pattern, matching: Bool, rule_index: Size) {
+  proved require any reading in @readings { pattern.matches(reading) != matching }
+  claim @readings == (old @readings).filter(reading => pattern.matches(reading) != matching)
+
+  for reading in @readings {
+    if pattern.matches(reading) == matching { @removed.push(Removal { reading, rule_index }) }
+  }
+
+  @readings.retain(reading => pattern.matches(reading) != matching)
+}
 
 // Gives each token all of its readings.
 pub fn look_up(sentence: [Token], word_list: Lexicon) -> List<Word> {
