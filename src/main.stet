@@ -3,19 +3,20 @@ import cli
 import io
 import system
 import ./alphabet
-import ./lexicon { Lexicon }
+import ./grammar { Grammar }
+import ./lexicon
 import ./lines { Mistake }
 import ./mutations
 import ./report
+import ./rules
 import ./tokens
-import ./words
 
 // Checks the initial mutations in Welsh articles against the editors' own rules.
 type Command =
   | readings(Inputs)  // show how each word is read
 
 data Inputs {
-  grammar: cli.File,         // the folder with alphabet.txt, mutations.txt and words.txt
+  grammar: cli.File,         // the folder with alphabet.txt, mutations.txt, words.txt and rules.txt
   articles: List<cli.File>,  // plain text in UTF-8; standard input if there are none
 }
 
@@ -39,10 +40,12 @@ fn parse_file<T: Owned>(folder: cli.File, name: Str, parse: fn(Str) -> T fails M
   }
 }
 
-fn load_grammar(folder: cli.File) -> Lexicon {
+fn load_grammar(folder: cli.File) -> Grammar {
   letters = parse_file(folder, "alphabet.txt", alphabet.parse)
   changes = parse_file(folder, "mutations.txt", source => mutations.parse(source, letters))
-  parse_file(folder, "words.txt", source => lexicon.parse(source, changes))
+  word_list = parse_file(folder, "words.txt", source => lexicon.parse(source, changes))
+  all_rules = parse_file(folder, "rules.txt", source => rules.parse(source, changes, word_list))
+  Grammar { changes, word_list, rules: all_rules }
 }
 
 // Passes on each article's name and text.
@@ -55,10 +58,10 @@ fn each_article(articles: [cli.File], handle: fn(Str, Str) fails io.Error) {
 
 fn run(command: Command) -> u8 {
   :readings(inputs) = command
-  word_list = load_grammar(inputs.grammar)
+  grammar = load_grammar(inputs.grammar)
   io.with_stdout(print => each_article(inputs.articles, (name, article) => {
     tokens.each_sentence(article, sentence => {
-      print(report.readings(name, words.look_up(sentence, word_list)))
+      print(report.readings(name, grammar.analyze(sentence), grammar.rules))
     })
   }))
 

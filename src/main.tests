@@ -2,11 +2,17 @@
 import server/scenarios { CommandResult, run_command, start_command, write_file }
 import ./samples
 
+const rules_file = """
+  after-article: keep noun
+    if -1 is article
+  """
+
 fn with_tool(scene: fn()) {
   files = [
     ("cy/alphabet.txt", samples.alphabet_file),
     ("cy/mutations.txt", samples.mutations_file),
     ("cy/words.txt", samples.words_file),
+    ("cy/rules.txt", rules_file),
     ("in", "Mae’r cân\n  heno.\n"),
   ]
   scenarios.run(main, autostart: false, files: files.map(x => (x.0, x.1.bytes)), scene)
@@ -25,7 +31,7 @@ test "readings lists every word" with scenarios {
         "'r" article
       in:1:7: cân
         "cân" noun fem
-        "cân" verb
+        not "cân" verb, by after-article (rules.txt:1)
       in:2:3: heno
         unknown
 
@@ -50,6 +56,10 @@ test "input that can't be used is reported" with scenarios {
     latin_1: List<u8> = ['c', 0xe2, 'n']
     write_file("old", latin_1)
     expect run_command("readings cy old") == refusal("old: save this as plain text in UTF-8")
+
+    write_file("cy/rules.txt", "a: keep nuon")
+    expect run_command("readings cy in")
+      == refusal("cy/rules.txt:1: 'nuon' isn't a tag, a mutation or an earlier set")
 
     write_file("cy/words.txt", "\ncath")
     expect run_command("readings cy/ in")

@@ -22,6 +22,7 @@ mkdir cy
 echo 'a c g' > cy/alphabet.txt
 printf 'letter soft\nc g\n' > cy/mutations.txt
 echo 'cath noun' > cy/words.txt
+: > cy/rules.txt
 echo 'gath' > in
 expect_exit 0 "$PROGRAM" readings cy in
 expect_text out '"cath" noun soft'
