@@ -1,5 +1,6 @@
 // A little Welsh for the other tests to share.
 import ./alphabet
+import ./grammar { Grammar }
 import ./lexicon { Lexicon }
 import ./mutations { Table }
 import ./rules { Rule }
@@ -56,3 +57,7 @@ pub fn sentence(text: Str) -> List<Word> {
 }
 
 pub fn rules_of(source: Str) -> List<Rule> { rules.parse(source, changes(), word_list()) }
+
+pub fn grammar_of(rules_file: Str) -> Grammar {
+  Grammar { changes: changes(), word_list: word_list(), rules: rules_of(rules_file) }
+}

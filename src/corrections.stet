@@ -1,0 +1,88 @@
+// Decides whether a word is misspelled, given the readings that remain.
+import ./grammar { Grammar }
+import ./lexicon { Reading }
+import ./mutations { Table }
+import ./rules { Rule }
+import ./words { Word }
+import ./writing
+
+// The normalized spelling to suggest for the word at a position.
+pub fn suggest(grammar: Grammar, sentence: [Word], at: Size) -> Text? {
+  require at < sentence.size
+  spec word = sentence[at]
+  spec written = writing.normalize(word.token.text)
+
+  claim if word.is_unknown() { result is none }
+  claim if result is some(spelling) {
+    spelling != written
+      and every reading in word.readings { calls_for(grammar, sentence, at, reading, spelling) }
+  }
+
+  // No correction that they all call for is missed.
+  claim every spelling: Text {
+    if not word.is_unknown()
+        and spelling != written
+        and every reading in word.readings { calls_for(grammar, sentence, at, reading, spelling) } {
+      result == spelling
+    }
+  }
+
+  // A writer who has followed any rule that applies is never corrected.
+  claim every reading in word.readings {
+    every rule in grammar.rules {
+      if asked_by(rule, grammar.changes, sentence, at, reading) == written { result is none }
+    }
+  }
+
+  readings = sentence[at].readings
+  wanted = try agreed_spelling(grammar, sentence, at, try readings.first())
+  if wanted == writing.normalize(sentence[at].token.text) { return none }
+  for reading in readings[1..] {
+    if agreed_spelling(grammar, sentence, at, reading) != wanted { return none }
+  }
+
+  wanted
+}
+
+// The spelling that a rule wants for one reading, or none if the rule doesn't apply to it.
+pub fn asked_by(rule: Rule, changes: Table, sentence: [Word], at: Size, reading: Reading) -> Text? {
+  claim if rule.action is :expect_mutation(expected)
+      and rule.target.matches(reading)
+      and every condition in rule.conditions { condition.holds(sentence, at) } {
+    result == reading.entry.spelling(changes, expected)
+  } else {
+    result is none
+  }
+
+  :expect_mutation(mutation) = rule.action else return none
+  if not (rule.target.matches(reading) and rule.fits(sentence, at)) { return none }
+  reading.entry.spelling(changes, mutation)
+}
+
+// This is none if no rule applies, or if the rules disagree.
+fn agreed_spelling(grammar: Grammar, sentence: [Word], at: Size, reading: Reading) -> Text? {
+  claim if result is some(spelling) { calls_for(grammar, sentence, at, reading, spelling) }
+  claim every spelling: Text {
+    if calls_for(grammar, sentence, at, reading, spelling) { result == spelling }
+  }
+
+  asked = grammar.rules.filter_map(rule => asked_by(rule, grammar.changes, sentence, at, reading))
+  first = try asked.first()
+  if asked.all(other => other == first) { first } else { none }
+}
+
+// Some rule asks for this spelling of the reading, and none asks for another.
+spec fn calls_for(
+  grammar: Grammar,
+  sentence: [Word],
+  at: Size,
+  reading: Reading,
+  spelling: Str,
+) -> Bool {
+  (any rule in grammar.rules {
+    asked_by(rule, grammar.changes, sentence, at, reading) is not none
+  })
+    and every rule in grammar.rules {
+      if asked_by(rule, grammar.changes, sentence, at, reading) is some(asked) { asked == spelling }
+    }
+}

@@ -1,0 +1,44 @@
+import ./samples
+
+// The suggestion for the last word.
+fn suggested(text: Str, rules_file: Str) -> Text? {
+  sentence = samples.sentence(text)
+  suggest(samples.grammar_of(rules_file), sentence, sentence.size - 1)
+}
+
+const feminine = "a: expect soft on noun fem\nif -1 is article\n"
+
+test "a missing, wrong or needless mutation is corrected" {
+  expect suggested(each("y cath", "y chath", "y nghath"), feminine) == "gath"
+  expect suggested("y gardd", feminine) == "ardd"
+  expect suggested("y gi", "a: expect radical on masc") == "ci"
+}
+
+test "a word that's right is left alone" {
+  expect suggested(each("y gath", "y Gath", "y chwaer", "y gêm"), feminine) is none
+}
+
+test "a word that no rule covers is left alone" {
+  expect suggested(each("y gi", "ei cath", "y cathod", "xyz cath"), feminine) is none
+}
+
+test "every reading has to call for the correction" {
+  expect suggested("y cân", feminine) is none
+  expect suggested("y cân", feminine + "b: expect radical on verb") is none
+  expect suggested("y cân", feminine + "b: expect soft on verb") == "gân"
+}
+
+test "every reading has to call for the same correction" {
+  expect suggested("y cân", feminine + "b: expect nasal on verb") is none
+  expect suggested("Fôn", "a: expect radical on noun|place") is none
+  expect suggested("Fôn", "a: expect nasal on noun|place") == "môn"
+}
+
+test "rules that disagree suggest nothing" {
+  expect suggested("y cath", feminine + "b: expect nasal on noun") is none
+  expect suggested("y cath", feminine + "b: expect soft on noun") == "gath"
+}
+
+test "a neighbor that's still ambiguous causes no correction" {
+  expect suggested("ei cath", "a: expect soft on noun\nif -1 is his") is none
+}
