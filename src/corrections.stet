@@ -44,8 +44,15 @@ pub fn suggest(grammar: Grammar, sentence: [Word], at: Size) -> Text? {
   wanted
 }
 
+// The rules that ask for a spelling of any of the word's readings.
+pub fn rules_behind(grammar: Grammar, sentence: [Word], at: Size) -> List<Rule> {
+  grammar.rules.filter(rule => sentence[at].readings.any(reading => {
+    asked_by(rule, grammar.changes, sentence, at, reading) is not none
+  }))
+}
+
 // The spelling that a rule wants for one reading, or none if the rule doesn't apply to it.
-pub fn asked_by(rule: Rule, changes: Table, sentence: [Word], at: Size, reading: Reading) -> Text? {
+fn asked_by(rule: Rule, changes: Table, sentence: [Word], at: Size, reading: Reading) -> Text? {
   claim if rule.action is :expect_mutation(expected)
       and rule.target.matches(reading)
       and every condition in rule.conditions { condition.holds(sentence, at) } {

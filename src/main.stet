@@ -9,10 +9,11 @@ import ./lines { Mistake }
 import ./mutations
 import ./report
 import ./rules
-import ./tokens
+import ./tokens { Token }
 
 // Checks the initial mutations in Welsh articles against the editors' own rules.
 type Command =
+  | check(Inputs)     // suggest corrections, with the rules behind them
   | readings(Inputs)  // show how each word is read
 
 data Inputs {
@@ -25,6 +26,7 @@ Inputs is cli.Cli { grammar as "GRAMMAR", articles as "ARTICLE" }
 
 type BadInput { message: Text }
 
+const suggestions_code: u8 = 1
 const trouble_code: u8 = 2
 
 fn decode(name: Str, bytes: [u8]) -> Text {
@@ -56,16 +58,37 @@ fn each_article(articles: [cli.File], handle: fn(Str, Str) fails io.Error) {
   }
 }
 
-fn run(command: Command) -> u8 {
-  :readings(inputs) = command
-  grammar = load_grammar(inputs.grammar)
-  io.with_stdout(print => each_article(inputs.articles, (name, article) => {
-    tokens.each_sentence(article, sentence => {
-      print(report.readings(name, grammar.analyze(sentence), grammar.rules))
-    })
+fn print_each_sentence(articles: [cli.File], describe: fn(Str, [Token]) -> Text) {
+  io.with_stdout(print => each_article(articles, (name, article) => {
+    tokens.each_sentence(article, sentence => print(describe(name, sentence)))
   }))
+}
+
+fn check(inputs: Inputs) -> u8 {
+  grammar = load_grammar(inputs.grammar)
+  var totals = report.Totals {}
+  print_each_sentence(inputs.articles, (name, sentence) => {
+    report.suggestions(name, grammar.analyze(sentence), grammar, edit totals)
+  })
+
+  code: u8 = if totals.suggestions > 0 { suggestions_code } else { 0 }
+  io.report(code, system.unquoted_line(totals.summary()))
+}
+
+fn show_readings(inputs: Inputs) -> u8 {
+  grammar = load_grammar(inputs.grammar)
+  print_each_sentence(inputs.articles, (name, sentence) => {
+    report.readings(name, grammar.analyze(sentence), grammar.rules)
+  })
 
   0
+}
+
+fn run(command: Command) -> u8 {
+  match command {
+    :check(inputs) => check(inputs)
+    :readings(inputs) => show_readings(inputs)
+  }
 }
 
 fn main() -> u8 {

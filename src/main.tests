@@ -5,6 +5,12 @@ import ./samples
 const rules_file = """
   after-article: keep noun
     if -1 is article
+  feminine: expect soft on noun fem not ll-
+    if -1 is article
+    because A feminine noun softens
+    because after the article.
+  adjective: expect soft on adj
+    if -1 is noun fem skipping adj
   """
 
 fn with_tool(scene: fn()) {
@@ -20,6 +26,60 @@ fn with_tool(scene: fn()) {
 
 fn refusal(message: Str) -> CommandResult {
   CommandResult { exit_code: 2, stderr: "treiglo: {message}\n" }
+}
+
+test "check prints each correction with the rules behind it" with scenarios {
+  with_tool(() => {
+    stdout = """
+      in:1:7: cân -> gân
+        Mae’r [cân] heno.
+        feminine (rules.txt:3): A feminine noun softens after the article.
+        cân is not "cân" verb, by after-article (rules.txt:1)
+
+      """
+    stderr = "1 suggestion in 4 words (1 unknown)\n"
+    expect run_command("check cy in") == CommandResult { exit_code: 1, stdout, stderr }
+  })
+}
+
+test "a rule that settled a neighbor is named too" with scenarios {
+  with_tool(() => {
+    expect run_command("check cy", input: "un dau y gân fach Du").stdout == """
+      stdin:1:19: Du -> Ddu
+        dau y gân fach [Du]
+        adjective (rules.txt:7)
+        gân is not "cân" verb soft, by after-article (rules.txt:1)
+
+      """
+  })
+}
+
+test "an article with no slips exits with 0" with scenarios {
+  with_tool(() => {
+    expect run_command("check cy", input: "Y llong, y chwaer, y cathod, y. Cath")
+      == CommandResult { stderr: "0 suggestions in 8 words (1 unknown)\n" }
+    expect run_command("check cy", input: "")
+      == CommandResult { stderr: "0 suggestions in 0 words (0 unknown)\n" }
+  })
+}
+
+test "each article is checked by itself" with scenarios {
+  with_tool(() => {
+    write_file("a", "y cath, y")
+    write_file("b", "cath")
+    result = run_command("check cy a b")
+    expect result.stdout
+      == "a:1:3: cath -> gath\n  y [cath], y\n"
+        + "  feminine (rules.txt:3): A feminine noun softens after the article.\n"
+    expect (result.exit_code, result.stderr) == (1, "1 suggestion in 4 words (0 unknown)\n")
+  })
+}
+
+test "an article's control characters don't reach the terminal" with scenarios {
+  with_tool(() => {
+    expect run_command("check cy", input: "y cath \u{1b}c").stdout.lines()[1]
+      == "  y [cath] \u{fffd}c"
+  })
 }
 
 test "readings lists every word" with scenarios {
@@ -50,8 +110,8 @@ test "standard input is read, and a byte-order mark takes no column" with scenar
 
 test "input that can't be used is reported" with scenarios {
   with_tool(() => {
-    expect run_command("readings cy x") == refusal(`"x": no such file or folder`)
-    expect run_command("readings x in") == refusal(`"x/alphabet.txt": no such file or folder`)
+    expect run_command("check cy x") == refusal(`"x": no such file or folder`)
+    expect run_command("check x in") == refusal(`"x/alphabet.txt": no such file or folder`)
 
     latin_1: List<u8> = ['c', 0xe2, 'n']
     write_file("old", latin_1)

@@ -1,7 +1,66 @@
 // What the commands print.
 import printf
+import ./corrections
+import ./grammar { Grammar }
 import ./rules { Rule }
 import ./words { Removal, Word }
+import ./writing
+
+const excerpt_reach = 4  // how many words and marks are quoted on each side
+
+pub data Totals { words: Int = 0, unknown: Int = 0, suggestions: Int = 0 }
+
+pub fn Totals.summary(self) -> Text {
+  "{@suggestions.with_noun("suggestion", "suggestions")} in {@words.with_noun("word", "words")} "
+    + "({@unknown.with_commas()} unknown)"
+}
+
+// Lists a sentence's corrections, each with the rules behind it.
+pub fn suggestions(file: Str, sentence: [Word], grammar: Grammar, edit totals: Totals) -> Text {
+  var output = ""
+  for at, word in sentence {
+    if word.token.kind == :mark { continue }
+    totals.words += 1
+    if word.is_unknown() { totals.unknown += 1 }
+
+    spelling = corrections.suggest(grammar, sentence, at) else continue
+    totals.suggestions += 1
+    written = word.token.text
+    add_line(edit output, "{place(file, word)}: {written} -> {writing.respell(written, spelling)}")
+    add_line(edit output, "  {excerpt(sentence, at)}")
+    for line in explain(grammar, sentence, at) { add_line(edit output, "  {line}") }
+  }
+
+  output
+}
+
+fn excerpt(sentence: [Word], at: Size) -> Text {
+  var text = ""
+  for index in max(at - excerpt_reach, 0)..min(at + excerpt_reach + 1, sentence.size) {
+    token = sentence[index].token
+    if token.follows_space and not text.is_empty() { text += " " }
+    text += if index == at { "[{token.text}]" } else { token.text }
+  }
+
+  text
+}
+
+// The rules that ask for a correction, and then those that removed a reading of this word or of a
+// neighbor that they looked at.
+fn explain(grammar: Grammar, sentence: [Word], at: Size) -> Set<Text> {
+  asking = corrections.rules_behind(grammar, sentence, at)
+  neighbors = asking
+    .flat_map(rule => rule.conditions)
+    .flat_map(condition => copy condition.words_seen(sentence, at))
+  var reasons = Set.of(asking.map(cite))
+  for word in [sentence[at]] + neighbors {
+    for removal in word.removed {
+      reasons.add("{word.token.text} is {describe_removal(removal, grammar.rules)}")
+    }
+  }
+
+  reasons
+}
 
 // Lists each word of a sentence with the readings that it kept and the ones that it lost.
 pub fn readings(file: Str, sentence: [Word], all_rules: [Rule]) -> Text {
