@@ -141,3 +141,55 @@ test "a reader that goes away ends the tool with 141" with scenarios {
     expect process.wait_for_exit(1m) == 141
   })
 }
+
+const welsh = embed "../welsh/"
+
+// What the grammar that comes with the tool suggests for a text, without the explanations.
+fn expect_in_welsh(text: Str, expected: Str) {
+  with_tool(() => {
+    for (name, contents) in welsh { write_file("cy/{name}", contents) }
+    result = run_command("check cy", input: text)
+    headings = result.stdout.lines().filter(line => line.starts_with("stdin:"))
+    expect headings.filter_map(line => line.cut(' ').1).join(", ") == expected
+    expect result.exit_code == if expected.is_empty() { 0 } else { 1 }
+  })
+}
+
+table Slip    | text: Str       | wrong: Str | right: Str {
+  feminine    | "mae'r _"       | "cân"      | "gân"
+  dropped_g   | "yr _"          | "gardd"    | "ardd"
+  ll_resists  | "y _"           | "long"     | "llong"
+  masculine   | "y _"           | "gi"       | "ci"
+  adjective   | "y gath fawr _" | "du"       | "ddu"
+  preposition | "mynd i _"      | "cysgu"    | "gysgu"
+  in_place    | "yng _"         | "Gaerdydd" | "Nghaerdydd"
+  predicate   | "mae'n _"       | "da"       | "dda"
+  my          | "fy _"          | "brawd"    | "mrawd"
+  his         | "ei _ newydd e" | "rhaglen"  | "raglen"
+  her         | "ei _ hi"       | "car"      | "char"
+  her_vowel   | "ei _ hi"       | "afal"     | "hafal"
+  our         | "ein _"         | "Ysgol"    | "Hysgol"
+  conjunction | "te a _"        | "coffi"    | "choffi"
+  two         | "dwy _"         | "merch"    | "ferch"
+}
+
+test "the Welsh grammar corrects common slips, and accepts its own corrections" with scenarios {
+  slip = each(Slip.all)
+  expect_in_welsh(
+    "{slip.text.replace("_", slip.wrong)}. {slip.text.replace("_", slip.right)}.",
+    "{slip.wrong} -> {slip.right}",
+  )
+}
+
+test "the Welsh grammar leaves good Welsh alone" with scenarios {
+  expect_in_welsh(
+    "Croeso i chi. Gwn y cân hi. Mae'r gêm yn braf. Roedd y neuadd yn llawn. Gan Dewi. "
+      + "Dy chwaer. Yn y de. Ar y dde. Gwelodd ei fam hi. Mae'n byw ym Mangor. Y cathod du.",
+    "",
+  )
+}
+
+test "the Welsh grammar doesn't guess" with scenarios {
+  // These could be "llaw" (hand) or "glaw" (rain), and his cat or hers.
+  expect_in_welsh("Y law. Ei cath.", "")
+}
