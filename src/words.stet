@@ -55,13 +55,9 @@ fn Word.new(take token: Token, word_list: Lexicon) -> Word {
   Word { token, readings }
 }
 
-// Where a listed ending begins, such as the 'r of "mae'r".
+// Where a listed ending begins, such as the 'r of "mae'r". Only the last apostrophe can begin one.
 fn find_ending(written: Str, word_list: Lexicon) -> Size? {
-  for (at, char) in unicode.char_indices(written) {
-    if writing.is_apostrophe(char) and not word_list.readings(written[at..]).is_empty() {
-      return at
-    }
-  }
-
-  none
+  (at, _) =
+    try unicode.char_indices(written).list().last_where(((_, char)) => writing.is_apostrophe(char))
+  if word_list.readings(written[at..]).is_empty() { none } else { at }
 }

@@ -18,17 +18,29 @@ expect_text() {
   grep -qF -- "$2" "$1" || { echo "expected '$2' in $1, but got: $(cat "$1")"; exit 1; }
 }
 
-mkdir cy
-echo 'a c g' > cy/alphabet.txt
-printf 'letter soft\nc g\n' > cy/mutations.txt
-echo 'cath noun' > cy/words.txt
-: > cy/rules.txt
-echo 'gath' > in
-expect_exit 0 "$PROGRAM" readings cy in
-expect_text out '"cath" noun soft'
+project=$(dirname "$0")/..
 
-expect_exit 2 "$PROGRAM" readings cy missing
+expect_exit 1 "$PROGRAM" check "$project/welsh" "$project/sample.txt"
+expect_text out 'sample.txt:3:7: cân -> gân'
+expect_text err '4 suggestions in 30 words (1 unknown)'
+
+echo 'y gath' | expect_exit 0 "$PROGRAM" readings "$project/welsh"
+expect_text out '"cath" noun fem soft'
+
+expect_exit 2 "$PROGRAM" check "$project/welsh" missing
 expect_text err 'no such file or folder'
 
 expect_exit 0 "$PROGRAM" --help
 expect_text out usage
+
+# A dictionary's worth of words, and a year's worth of articles.
+cp -R "$project/welsh" large
+awk 'BEGIN { for (i = 0; i < 100000; i++) print "cath" i " noun fem" }' >> large/words.txt
+awk '{ text = text $0 "\n" } END { for (i = 0; i < 10000; i++) print text }' \
+  "$project/sample.txt" > year
+expect_exit 1 "$PROGRAM" check large year
+expect_text err '40,000 suggestions in 300,000 words (10,000 unknown)'
+
+# Trying each of these apostrophes as the start of an ending would take minutes.
+awk 'BEGIN { for (i = 0; i < 1000000; i++) printf "a\047" }' > apostrophes
+expect_exit 0 timeout 30 "$PROGRAM" check "$project/welsh" apostrophes
