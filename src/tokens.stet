@@ -68,7 +68,12 @@ fn split_line(source: Str, line: Int) -> List<Token> {
 fn word_end(chars: [Char], start: Int) -> Int {
   for at in start + 1..chars.size {
     if is_word_char(chars[at]) { continue }
-    goes_on = is_joiner(chars[at]) and chars.get(at + 1) is some(next) and is_word_char(next)
+    goes_on = match chars.get(at + 1) {
+      some(next) => is_joiner(chars[at]) and is_word_char(next)
+      // Half a word keeps its hyphen, so that the "cath-" of "cathod" isn't taken for "cath".
+      none => writing.is_hyphen(chars[at])
+    }
+
     if not goes_on { return at }
   }
 

@@ -21,6 +21,10 @@ test "compounds, numbers and addresses stay whole" {
   expect is_one_word(word)
 }
 
+test "a word that's broken over two lines keeps its hyphen" {
+  expect sentences("y cath-\nod -\nci") == ["y cath- od - ci"]
+}
+
 test "marks and phrases aren't words" {
   expect not is_one_word(each("", ",", "dau air", "ayb.", "'r"))
 }
