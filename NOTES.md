@@ -16,3 +16,19 @@
 4. Two characters that the alphabet lists as a letter are never split: `chwaer` doesn't begin with `c`.
 5. A correction changes only the start of a word, and only as the editors' table says.
 6. The rules are applied until none can remove anything more, and that always comes to an end.
+
+## Other rules that a user would notice
+- No rule looks past `.`, `!`, `?`, `…` or a blank line. A single line break is just a space, so a
+  headline needs a blank line after it.
+- Case is ignored, but a word that's listed with a capital is only found where it has one.
+- Accents matter, but not how they were typed. Nor do curly apostrophes or soft hyphens.
+- A suggestion keeps the writer's capitals, and the rest of the word as it was typed.
+- Letters that are joined by `-`, `.`, `@`, `/` or `_` are one word, so addresses are left alone. A
+  word that's broken over two lines is read as two, and the first keeps its hyphen.
+- A word with an apostrophe is only split if it's unknown as a whole and its ending is listed.
+- If `skipping` meets a word that only may match, `is` and `cannot be` have to hold whether or not
+  it's skipped, and `may be` one way or the other. An unknown word is never skipped.
+- A mutation never drops a word's only letter.
+- A rule that names a tag, word, letter or mutation that the other files lack is a mistake.
+- A run stops at the first mistake in the grammar, or the first article that it can't read.
+- `check` ends with a count of suggestions, words and unknown words, on standard error.
