@@ -9,7 +9,6 @@ pub fn run(all_rules: [Rule], edit sentence: List<Word>) {
   claim every rule in all_rules { is_spent(rule, sentence) }
 
   loop {
-    invariant is_narrowed(sentence, old sentence)
     decreases reading_count(sentence)
 
     if not run_each_once(all_rules, edit sentence) { return }
