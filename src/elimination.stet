@@ -70,8 +70,17 @@ spec fn is_narrowed(now: [Word], before: [Word]) -> Bool {
   }
 }
 
+// Wherever the rule's conditions hold, it matches either all of a word's readings or none of them.
 spec fn is_spent(rule: Rule, sentence: [Word]) -> Bool {
-  every at in 0..sentence.size { not can_remove(rule, sentence, at) }
+  rule.action is :expect_mutation(_) or every at in 0..sentence.size {
+    if rule.fits(sentence, at) { is_undivided(sentence[at], rule) }
+  }
+}
+
+spec fn is_undivided(word: Word, rule: Rule) -> Bool {
+  if any reading in word.readings { rule.target.matches(reading) } {
+    every reading in word.readings { rule.target.matches(reading) }
+  }
 }
 
 spec fn reading_count(sentence: [Word]) -> Int { sentence.sum(word => word.readings.size) }
