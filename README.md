@@ -36,11 +36,11 @@ with `c`.
 **words.txt** has a line for each reading: the unmutated word, and then tags of your choosing. The
 tag `fixed` means that it never mutates. An ending such as `'r` is split off the word before it.
 
-    cân  noun fem
-    cân  verb
-    gêm  noun fem fixed
-    du   adj
-    'r   article
+    cân   noun fem
+    cân   verb
+    gêm   noun fem fixed
+    coch  adj
+    'r    article
 
 If a word looks like another's mutation, list it too. With *te* (tea) but no *de* (south), *y de*
 would be taken for a slip.
