@@ -20,7 +20,10 @@ pub type Lexicon { by_spelling: Map<Text, List<Reading>>, tags: Set<Text> }
 
 pub fn Entry.spelling(self, changes: Table, mutation: Str) -> Text {
   claim result == @word or result == changes.apply(mutation, @word)
-  claim if @tags.has(fixed_tag) { result == @word }
+  claim if @tags.has(fixed_tag) or mutation == radical { result == @word }
+  claim if not @tags.has(fixed_tag) and changes.apply(mutation, @word).size > 0 {
+    result == changes.apply(mutation, @word)
+  }
 
   // A word of one letter isn't dropped altogether.
   claim if @word.size > 0 { result.size > 0 }

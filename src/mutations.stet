@@ -14,6 +14,13 @@ pub type Table {
   pub readonly names: List<Text>,
   replacements: Map<Text, Map<Text, Text>>,  // by letter, and then by mutation
 }
+  // A cell is always under one of the table's headings, and "radical" isn't one of those.
+  claim not @names.has(radical)
+  claim every _, cells in @replacements { has_only_columns(cells, @names) }
+
+spec fn has_only_columns(cells: Map<Text, Text>, names: [Text]) -> Bool {
+  every mutation, _ in cells { names.has(mutation) }
+}
 
 // Reads a heading such as "letter soft nasal", and then a row for each letter that changes.
 pub fn parse(source: Str, alphabet: Alphabet) -> Table {
@@ -84,6 +91,8 @@ pub fn Table.apply(self, mutation: Str, word: Str) -> Text {
   } else {
     result == word
   }
+
+  claim if mutation == radical or not @names.has(mutation) { result == word }
 
   letter = @alphabet.first_letter(word) else return word
   row = @replacements.get(letter) else return word

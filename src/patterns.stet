@@ -12,6 +12,14 @@ pub data Term { choices: List<Feature>, is_negated: Bool }
 pub data Pattern { terms: List<Term> }
 
 pub fn Pattern.matches(self, reading: Reading) -> Bool {
+  claim result == every term in @terms {
+    if term.is_negated {
+      every feature in term.choices { not has_feature(reading, feature) }
+    } else {
+      any feature in term.choices { has_feature(reading, feature) }
+    }
+  }
+
   @terms.all(term => term.choices.any(feature => has_feature(reading, feature)) != term.is_negated)
 }
 
