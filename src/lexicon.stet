@@ -16,7 +16,42 @@ pub data Entry { word: Text, first_letter: Text?, tags: List<Text>, needs_capita
 // One way to read a written word. A mutation that doesn't show in the spelling counts as radical.
 pub data Reading { entry: Frozen<Entry>, mutation: Text }
 
-pub type Lexicon { by_spelling: Map<Text, List<Reading>>, tags: Set<Text> }
+type Index = Map<Text, List<Reading>>
+
+pub type Lexicon {
+  pub readonly entries: ProofOnly<List<Frozen<Entry>>> = proof_only([]),
+  pub readonly changes: ProofOnly<Table>,
+  by_spelling: Index = Map(),
+  tags: Set<Text>,
+}
+  // The index has all that the entries and the table allow, and nothing else.
+  claim every spelling: Text {
+    every reading: Reading {
+      is_indexed(@by_spelling, spelling, reading)
+        == (@entries.has(reading.entry) and reading.is_spelled(spelling, @changes))
+    }
+  }
+
+spec fn is_indexed(by_spelling: Index, spelling: Str, reading: Reading) -> Bool {
+  by_spelling.get(spelling) is some(listed) and listed.has(reading)
+}
+
+pub spec fn Reading.is_spelled(self, spelling: Str, changes: Table) -> Bool {
+  if @mutation == radical {
+    spelling == @entry.word
+  } else {
+    changes.names.has(@mutation)
+      and spelling != @entry.word
+      and spelling == @entry.spelling(changes, @mutation)
+  }
+}
+
+// Whether the word list and the table allow this reading of a word as it's written.
+pub spec fn Lexicon.allows(self, written: Str, reading: Reading) -> Bool {
+  @entries.has(reading.entry)
+    and reading.is_spelled(writing.normalize(written), @changes)
+    and if reading.entry.needs_capital { writing.has_capital(written) }
+}
 
 pub fn Entry.spelling(self, changes: Table, mutation: Str) -> Text {
   claim result == @word or result == changes.apply(mutation, @word)
@@ -34,12 +69,27 @@ pub fn Entry.spelling(self, changes: Table, mutation: Str) -> Text {
 
 // Reads lines such as "cath noun fem". A word with several readings has a line for each.
 pub fn parse(source: Str, changes: Table) -> Lexicon {
-  var lexicon = Lexicon { by_spelling: Map(), tags: Set.of([fixed_tag, punctuation_tag]) }
+  claim if succeeds { identical(result.changes, changes) }
+  claim if succeeds {
+    result.entries.size == lines.split(source).size
+      and every at, line in lines.split(source) { describes(line, result.entries[at], changes) }
+  }
+
+  var lexicon = Lexicon { changes: proof_only(changes), tags: Set.of([fixed_tag, punctuation_tag]) }
   for line in lines.split(source) { lexicon.add(Frozen.of(parse_entry(line, changes)), changes) }
   lexicon
 }
 
+spec fn describes(line: Line, entry: Entry, changes: Table) -> Bool {
+  entry.word == writing.normalize(line.fields[0])
+    and entry.tags == line.fields[1..]
+    and entry.needs_capital == writing.has_capital(line.fields[0])
+    and entry.first_letter == changes.alphabet.first_letter(entry.word)
+}
+
 fn parse_entry(line: Line, changes: Table) -> Entry {
+  claim if succeeds { describes(line, result, changes) }
+
   written = line.fields[0]
   word = writing.normalize(written)
   if not tokens.is_one_word(word.trim_prefix("'")) {
@@ -60,18 +110,58 @@ fn parse_entry(line: Line, changes: Table) -> Entry {
 }
 
 fn Lexicon.add(edit self, entry: Frozen<Entry>, changes: Table) {
+  proved require identical(@changes, changes)
+  claim @entries == old @entries + [entry] and identical(@changes, changes)
+
+  @entries = proof_only(@entries + [entry])
   @tags.extend(entry.tags)
-  @by_spelling.get_or_insert(entry.word, []).push_unique(Reading { entry, mutation: radical })
-  for mutation in changes.names {
-    spelling = entry.spelling(changes, mutation)
-    if spelling != entry.word {
-      @by_spelling.get_or_insert(spelling, []).push_unique(Reading { entry, mutation })
+  index_entry(edit @by_spelling, entry, changes)
+}
+
+fn index_entry(edit by_spelling: Index, entry: Frozen<Entry>, changes: Table) {
+  claim every spelling: Text {
+    every reading: Reading {
+      is_indexed(by_spelling, spelling, reading)
+        == (is_indexed(old by_spelling, spelling, reading)
+          or (reading.entry == entry and reading.is_spelled(spelling, changes)))
+    }
+  }
+
+  index_reading(edit by_spelling, entry.word, Reading { entry, mutation: radical })
+  for at, mutation in changes.names {
+    invariant every spelling: Text {
+      every reading: Reading {
+        is_indexed(by_spelling, spelling, reading)
+          == (is_indexed(old by_spelling, spelling, reading)
+            or (reading.entry == entry
+              and reading.is_spelled(spelling, changes)
+              and (reading.mutation == radical or changes.names[..at].has(reading.mutation))))
+      }
+    }
+
+    mutated = entry.spelling(changes, mutation)
+    if mutated != entry.word {
+      index_reading(edit by_spelling, mutated, Reading { entry, mutation })
     }
   }
 }
 
+fn index_reading(edit by_spelling: Index, key: Text, take added: Reading) {
+  claim every spelling: Text {
+    every reading: Reading {
+      is_indexed(by_spelling, spelling, reading)
+        == (is_indexed(old by_spelling, spelling, reading)
+          or (spelling == key and reading == added))
+    }
+  }
+
+  by_spelling.get_or_insert(key, []).push_unique(added)
+}
+
 // Every way to read a word as it's written. An unknown word has none.
 pub fn Lexicon.readings(self, written: Str) -> List<Reading> {
+  claim every reading: Reading { result.has(reading) == @allows(written, reading) }
+
   listed = @by_spelling.get(writing.normalize(written)) else return []
   listed.filter(reading => not reading.entry.needs_capital or writing.has_capital(written))
 }

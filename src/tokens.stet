@@ -39,6 +39,8 @@ pub fn is_one_word(text: Str) -> Bool { split_line(text, 1) is [only] and only.k
 
 // Cuts a word in two at a byte offset, as "i'r" is cut into "i" and "'r".
 pub fn Token.split_at(self, at: Size) -> (Token, Token) {
+  claim result.0.text.bytes + result.1.text.bytes == @text.bytes
+
   head = @text[..at]
   column = @column + head.char_count()
   (Token { ..self, text: head }, Token { ..self, text: @text[at..], column, follows_space: false })

@@ -31,6 +31,9 @@ pub fn Word.remove(edit self, pattern: Pattern, matching: Bool, rule_index: Size
 
 // Gives each token all of its readings.
 pub fn look_up(sentence: [Token], word_list: Lexicon) -> List<Word> {
+  claim every word in result { word.is_as_listed(word_list) and word.removed.is_empty() }
+  claim result.map(word => word.token) == sentence.flat_map(token => parts(token, word_list))
+
   var found = List<Word>()
   for token in sentence {
     whole = Word(token, word_list)
@@ -46,7 +49,35 @@ pub fn look_up(sentence: [Token], word_list: Lexicon) -> List<Word> {
   found
 }
 
+// Whether a word has all the readings that the word list and the table allow, and no others.
+pub spec fn Word.is_as_listed(self, word_list: Lexicon) -> Bool {
+  every reading: Reading {
+    @readings.has(reading) == is_allowed(reading, @token, word_list)
+  }
+}
+
+pub spec fn is_allowed(reading: Reading, token: Token, word_list: Lexicon) -> Bool {
+  match token.kind {
+    :word => word_list.allows(token.text, reading)
+    :mark => reading == lexicon.punctuation(token.text)
+  }
+}
+
+// A token is only split if it's unknown as a whole.
+pub spec fn parts(token: Token, word_list: Lexicon) -> [Token] {
+  if token.kind == :word
+      and word_list.readings(token.text).is_empty()
+      and find_ending(token.text, word_list) is some(at) {
+    (head, ending) = token.split_at(at)
+    [head, ending]
+  } else {
+    [token]
+  }
+}
+
 fn Word.new(take token: Token, word_list: Lexicon) -> Word {
+  claim result.token == token and result.is_as_listed(word_list) and result.removed.is_empty()
+
   readings: List<Reading> = match token.kind {
     :word => word_list.readings(token.text)
     :mark => [lexicon.punctuation(token.text)]
