@@ -2,7 +2,7 @@
 import ./lexicon { Reading }
 import ./lines { Line }
 import ./patterns { Pattern, Vocabulary }
-import ./words { Word }
+import ./words { Word, is_narrowed }
 
 // How many of the neighbor's readings have to match: all, at least one, or none.
 pub type Certainty = must_be | may_be | cannot_be
@@ -23,16 +23,87 @@ pub fn Condition.holds(self, sentence: [Word], at: Size) -> Bool {
       }
   }
 
+  // "May be" needs one way of reading the neighbors that matches. The others need every way to
+  // agree.
+  spec nearest = at + @offset
+  claim result == match @certainty {
+    :may_be => @can_end(:matched, sentence, nearest)
+    :cannot_be =>
+      not @can_end(:matched, sentence, nearest) and not @can_end(:unknown, sentence, nearest)
+    :must_be => not @can_end(:missed, sentence, nearest)
+      and not @can_end(:unknown, sentence, nearest)
+      and not @can_end(:edge, sentence, nearest)
+  }
+
   // Nothing is concluded from an unknown neighbor, and it's never skipped.
   claim if sentence.get(at + @offset) is some(neighbor) and neighbor.is_unknown() { not result }
 
   seen = @words_seen(sentence, at)
+  spec farthest = if @offset < 0 { nearest - seen.size + 1 } else { nearest + seen.size - 1 }
+  proof if not seen.is_empty() { outcomes_between(self, sentence, nearest, farthest) }
   match @certainty {
     :may_be => @finds(seen, matching: true)
     :cannot_be => are_known(seen) and not @finds(seen, matching: true)
     :must_be => are_known(seen)
       and seen.any(word => not @may_skip(word))
       and not @finds(seen, matching: false)
+  }
+}
+
+// "Is" and "cannot be" are never guesses: they still hold whichever readings turn out to be right.
+pub proof fn is_never_a_guess(condition: Condition, sentence: [Word], meant: [Word], at: Size) {
+  require condition.certainty != :may_be and is_narrowed(meant, sentence)
+  claim if condition.holds(sentence, at) { condition.holds(meant, at) }
+
+  prove every outcome: Outcome {
+    if condition.can_end(outcome, meant, at + condition.offset) {
+      condition.can_end(outcome, sentence, at + condition.offset)
+    }
+  } by {
+    has_no_new_outcome(condition, outcome, sentence, meant, at + condition.offset)
+  }
+}
+
+proof fn has_no_new_outcome(
+  condition: Condition,
+  outcome: Outcome,
+  sentence: [Word],
+  meant: [Word],
+  position: Int,
+) {
+  require is_narrowed(meant, sentence)
+  claim if condition.can_end(outcome, meant, position) {
+    condition.can_end(outcome, sentence, position)
+  }
+
+  decreases if condition.offset < 0 { position + 1 } else { sentence.size - position }
+
+  if 0 <= position < sentence.size {
+    has_no_new_outcome(
+      condition,
+      outcome,
+      sentence,
+      meant,
+      if condition.offset < 0 { position - 1 } else { position + 1 },
+    )
+  }
+}
+
+// How a search ends, once one reading has been chosen for each word.
+type Outcome = matched | missed | unknown | edge
+
+// Whether some choice of readings makes the search from a position end this way.
+spec fn Condition.can_end(self, outcome: Outcome, sentence: [Word], position: Int) -> Bool {
+  decreases if @offset < 0 { position + 1 } else { sentence.size - position }
+
+  word = sentence.get(position) else return outcome == :edge
+  if word.is_unknown() { return outcome == :unknown }
+  any reading in word.readings {
+    if @skipping is some(skipped) and skipped.matches(reading) {
+      @can_end(outcome, sentence, if @offset < 0 { position - 1 } else { position + 1 })
+    } else {
+      outcome == if @pattern.matches(reading) { Outcome.matched } else { :missed }
+    }
   }
 }
 
@@ -56,11 +127,40 @@ pub fn Condition.words_seen(self, sentence: [Word], at: Size) -> [Word] {
   }
 }
 
+// A search that may skip every word before the farthest can end at any of them, and only there or
+// at the edge.
+proof fn outcomes_between(condition: Condition, sentence: [Word], nearest: Int, farthest: Int) {
+  spec step = if condition.offset < 0 { -1 } else { 1 }
+  spec low = min(nearest, farthest)
+  spec high = max(nearest, farthest)
+
+  require sentence.size <= Size.max_items()
+  require 0 <= low and high < sentence.size
+  require if condition.offset < 0 { farthest <= nearest } else { nearest <= farthest }
+  require every at in low..=high { at == farthest or condition.may_skip(sentence[at]) }
+  require sentence.get(farthest + step) is none or not condition.may_skip(sentence[farthest])
+
+  claim condition.can_end(:edge, sentence, nearest) == condition.may_skip(sentence[farthest])
+  claim condition.can_end(:unknown, sentence, nearest) == sentence[farthest].is_unknown()
+  claim condition.can_end(:matched, sentence, nearest)
+    == any at in low..=high { condition.may_stop(sentence[at], true) }
+  claim condition.can_end(:missed, sentence, nearest)
+    == any at in low..=high { condition.may_stop(sentence[at], false) }
+
+  decreases high - low
+
+  if nearest != farthest {
+    outcomes_between(condition, sentence, nearest + step, farthest)
+  }
+}
+
 // Whether the search could stop at a reading that matches, or at one that doesn't.
 fn Condition.finds(self, seen: [Word], matching: Bool) -> Bool {
-  seen.any(word => {
-    word.readings.any(reading => not @skips(reading) and @pattern.matches(reading) == matching)
-  })
+  seen.any(word => @may_stop(word, matching))
+}
+
+fn Condition.may_stop(self, word: Word, matching: Bool) -> Bool {
+  word.readings.any(reading => not @skips(reading) and @pattern.matches(reading) == matching)
 }
 
 fn Condition.may_skip(self, word: Word) -> Bool { word.readings.any(reading => @skips(reading)) }

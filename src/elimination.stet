@@ -1,6 +1,6 @@
 // Runs the rules that keep or discard readings.
 import ./rules { Rule }
-import ./words { Word }
+import ./words { Word, is_narrowed }
 
 // Tries each rule in order on each word from left to right, and starts again until nothing changes.
 pub fn run(all_rules: [Rule], edit sentence: List<Word>) {
@@ -59,15 +59,6 @@ fn can_remove(rule: Rule, sentence: [Word], at: Size) -> Bool {
     and readings.any(reading => rule.target.matches(reading))
     and readings.any(reading => not rule.target.matches(reading))
     and rule.fits(sentence, at)
-}
-
-// The same words, with no new readings, and each that had a reading still has one.
-spec fn is_narrowed(now: [Word], before: [Word]) -> Bool {
-  now.size == before.size and every at in 0..now.size {
-    now[at].token == before[at].token
-      and (now[at].readings.size > 0) == (before[at].readings.size > 0)
-      and every reading in now[at].readings { before[at].readings.has(reading) }
-  }
 }
 
 // Wherever the rule's conditions hold, it matches either all of a word's readings or none of them.

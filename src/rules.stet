@@ -18,12 +18,23 @@ pub data Rule {
 pub type Action = keep | discard | expect_mutation(Text)
 
 pub fn Rule.fits(self, sentence: [Word], at: Size) -> Bool {
+  claim result == every condition in @conditions { condition.holds(sentence, at) }
+
   @conditions.all(condition => condition.holds(sentence, at))
+}
+
+// A rule that asks for a mutation has only conditions that are certain.
+spec fn Rule.never_guesses(self) -> Bool {
+  @action is :keep | :discard or every condition in @conditions { condition.certainty != :may_be }
 }
 
 // A rule is a heading, such as "after-fy: expect nasal on noun", and then any number of lines that
 // begin with "if" or "because".
 pub fn parse(source: Str, changes: Table, word_list: Lexicon) -> List<Rule> {
+  claim if succeeds {
+    every rule in result { rule.never_guesses() }
+  }
+
   var vocabulary = Vocabulary(changes, word_list), found = List<Rule>()
   for line in lines.split(source) {
     keyword = line.fields[0]

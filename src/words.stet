@@ -29,6 +29,15 @@ pub fn Word.remove(edit self, pattern: Pattern, matching: Bool, rule_index: Size
   @readings.retain(reading => pattern.matches(reading) != matching)
 }
 
+// The same words, with no new readings, and each that had a reading still has one.
+pub spec fn is_narrowed(now: [Word], before: [Word]) -> Bool {
+  now.size == before.size and every at in 0..now.size {
+    now[at].token == before[at].token
+      and (now[at].readings.size > 0) == (before[at].readings.size > 0)
+      and every reading in now[at].readings { before[at].readings.has(reading) }
+  }
+}
+
 // Gives each token all of its readings.
 pub fn look_up(sentence: [Token], word_list: Lexicon) -> List<Word> {
   claim every word in result { word.is_as_listed(word_list) and word.removed.is_empty() }
