@@ -1,22 +1,29 @@
 // Runs the rules that keep or discard readings.
 import ./rules { Rule }
-import ./words { Word, is_narrowed }
+import ./words { Removal, Word, is_narrowed }
 
 // Tries each rule in order on each word from left to right, and starts again until nothing changes.
 pub fn run(all_rules: [Rule], edit sentence: List<Word>) {
   claim terminates
   claim is_narrowed(sentence, old sentence)
   claim every rule in all_rules { is_spent(rule, sentence) }
+  claim any rounds: Rounds {
+    is_after_rounds(all_rules, rounds.count, old sentence, sentence)
+  }
 
+  spec var rounds = Rounds { count: 0 }
   loop {
     decreases reading_count(sentence)
+    invariant rounds.count >= 0 and is_after_rounds(all_rules, rounds.count, old sentence, sentence)
 
     if not run_each_once(all_rules, edit sentence) { return }
+    spec rounds = Rounds { count: rounds.count + 1 }
   }
 }
 
 // Returns whether any reading was removed.
 fn run_each_once(all_rules: [Rule], edit sentence: List<Word>) -> Bool {
+  claim is_after_rules(all_rules, all_rules.size, old sentence, sentence)
   claim is_narrowed(sentence, old sentence)
   claim if result {
     reading_count(sentence) < reading_count(old sentence)
@@ -26,6 +33,8 @@ fn run_each_once(all_rules: [Rule], edit sentence: List<Word>) -> Bool {
 
   var has_changed = false
   for index, rule in all_rules {
+    invariant is_after_rules(all_rules, index, old sentence, sentence)
+
     if sweep(rule, index, edit sentence) { has_changed = true }
   }
 
@@ -34,6 +43,7 @@ fn run_each_once(all_rules: [Rule], edit sentence: List<Word>) -> Bool {
 
 // Returns whether any reading was removed.
 fn sweep(rule: Rule, rule_index: Size, edit sentence: List<Word>) -> Bool {
+  claim is_after_words(rule, rule_index, sentence.size, old sentence, sentence)
   claim is_narrowed(sentence, old sentence)
   claim if result {
     reading_count(sentence) < reading_count(old sentence)
@@ -43,13 +53,29 @@ fn sweep(rule: Rule, rule_index: Size, edit sentence: List<Word>) -> Bool {
 
   var has_changed = false
   for at in 0..sentence.size {
-    if can_remove(rule, sentence, at) {
-      sentence[at].remove(rule.target, matching: rule.action == :discard, rule_index: rule_index)
-      has_changed = true
-    }
+    invariant is_after_words(rule, rule_index, at, old sentence, sentence)
+
+    if try_rule(rule, rule_index, edit sentence, at) { has_changed = true }
   }
 
   has_changed
+}
+
+// Returns whether any reading was removed.
+fn try_rule(rule: Rule, rule_index: Size, edit sentence: List<Word>, at: Size) -> Bool {
+  require at < sentence.size
+  claim is_after_try(rule, rule_index, at, old sentence, sentence)
+  claim is_narrowed(sentence, old sentence)
+  claim result == can_remove(rule, old sentence, at)
+  claim if result {
+    reading_count(sentence) < reading_count(old sentence)
+  } else {
+    sentence == old sentence
+  }
+
+  if not can_remove(rule, sentence, at) { return false }
+  sentence[at].remove(rule.target, matching: rule.action == :discard, rule_index: rule_index)
+  true
 }
 
 // A rule only acts if it divides a word's readings into some that go and some that stay.
@@ -59,6 +85,54 @@ fn can_remove(rule: Rule, sentence: [Word], at: Size) -> Bool {
     and readings.any(reading => rule.target.matches(reading))
     and readings.any(reading => not rule.target.matches(reading))
     and rule.fits(sentence, at)
+}
+
+// What one rule does to one word. Nothing else in the sentence changes.
+spec fn is_after_try(rule: Rule, rule_index: Size, at: Size, before: [Word], now: [Word]) -> Bool {
+  if at >= before.size or now.size != before.size { return false }
+  word = before[at]
+  kept = word.readings.filter(reading => not rule.rejects(reading))
+  lost = word.readings.filter(reading => rule.rejects(reading))
+  if lost.is_empty() or kept.is_empty() or not rule.fits(before, at) { return now == before }
+
+  now[at].readings == kept
+    and now[at].removed == word.removed + lost.map(reading => Removal { reading, rule_index })
+    and now[at].token == word.token
+    and every other in 0..now.size { other == at or now[other] == before[other] }
+}
+
+// One rule has been tried on the first few words, from left to right.
+spec fn is_after_words(
+  rule: Rule,
+  rule_index: Size,
+  count: Size,
+  before: [Word],
+  now: [Word],
+) -> Bool {
+  if count == 0 { return now == before }
+  any previous: List<Word> {
+    is_after_words(rule, rule_index, count - 1, before, previous)
+      and is_after_try(rule, rule_index, count - 1, previous, now)
+  }
+}
+
+// The first few rules have been tried on every word, in order.
+spec fn is_after_rules(all_rules: [Rule], count: Size, before: [Word], now: [Word]) -> Bool {
+  if count == 0 { return now == before }
+  count <= all_rules.size and any previous: List<Word> {
+    is_after_rules(all_rules, count - 1, before, previous)
+      and is_after_words(all_rules[count - 1], count - 1, now.size, previous, now)
+  }
+}
+
+spec data Rounds { count: Int }
+
+spec fn is_after_rounds(all_rules: [Rule], count: Int, before: [Word], now: [Word]) -> Bool {
+  if count <= 0 { return now == before }
+  any previous: List<Word> {
+    is_after_rounds(all_rules, count - 1, before, previous)
+      and is_after_rules(all_rules, all_rules.size, previous, now)
+  }
 }
 
 // Wherever the rule's conditions hold, it matches either all of a word's readings or none of them.

@@ -1,6 +1,6 @@
 // The editors' rules, and the file that they're written in.
 import ./conditions { Condition }
-import ./lexicon { Lexicon }
+import ./lexicon { Lexicon, Reading }
 import ./lines { Line }
 import ./mutations { Table }
 import ./patterns { Pattern, Vocabulary }
@@ -21,6 +21,15 @@ pub fn Rule.fits(self, sentence: [Word], at: Size) -> Bool {
   claim result == every condition in @conditions { condition.holds(sentence, at) }
 
   @conditions.all(condition => condition.holds(sentence, at))
+}
+
+// Whether the rule is against a reading, where its conditions hold.
+pub spec fn Rule.rejects(self, reading: Reading) -> Bool {
+  match @action {
+    :keep => not @target.matches(reading)
+    :discard => @target.matches(reading)
+    :expect_mutation(_) => false
+  }
 }
 
 // A rule that asks for a mutation has only conditions that are certain.

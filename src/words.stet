@@ -21,6 +21,11 @@ pub fn Word.is_unknown(self) -> Bool { @readings.is_empty() }
 pub fn Word.remove(edit self, pattern: Pattern, matching: Bool, rule_index: Size) {
   proved require any reading in @readings { pattern.matches(reading) != matching }
   claim @readings == (old @readings).filter(reading => pattern.matches(reading) != matching)
+  claim @removed
+    == old @removed
+      + (old @readings)
+        .filter(reading => pattern.matches(reading) == matching)
+        .map(reading => Removal { reading, rule_index })
 
   for reading in @readings {
     if pattern.matches(reading) == matching { @removed.push(Removal { reading, rule_index }) }
