@@ -1,4 +1,5 @@
 // Runs the rules that keep or discard readings.
+import ./lexicon { Reading }
 import ./rules { Rule }
 import ./words { Removal, Word, is_narrowed }
 
@@ -7,14 +8,14 @@ pub fn run(all_rules: [Rule], edit sentence: List<Word>) {
   claim terminates
   claim is_narrowed(sentence, old sentence)
   claim every rule in all_rules { is_spent(rule, sentence) }
-  claim any rounds: Rounds {
-    is_after_rounds(all_rules, rounds.count, old sentence, sentence)
-  }
+  claim is_after_run(all_rules, old sentence, sentence)
+  claim is_accounted_for(all_rules, old sentence, sentence)
 
   spec var rounds = Rounds { count: 0 }
   loop {
     decreases reading_count(sentence)
     invariant rounds.count >= 0 and is_after_rounds(all_rules, rounds.count, old sentence, sentence)
+    invariant is_accounted_for(all_rules, old sentence, sentence)
 
     if not run_each_once(all_rules, edit sentence) { return }
     spec rounds = Rounds { count: rounds.count + 1 }
@@ -24,6 +25,7 @@ pub fn run(all_rules: [Rule], edit sentence: List<Word>) {
 // Returns whether any reading was removed.
 fn run_each_once(all_rules: [Rule], edit sentence: List<Word>) -> Bool {
   claim is_after_rules(all_rules, all_rules.size, old sentence, sentence)
+  claim is_accounted_for(all_rules, old sentence, sentence)
   claim is_narrowed(sentence, old sentence)
   claim if result {
     reading_count(sentence) < reading_count(old sentence)
@@ -32,17 +34,21 @@ fn run_each_once(all_rules: [Rule], edit sentence: List<Word>) -> Bool {
   }
 
   var has_changed = false
-  for index, rule in all_rules {
+  for index in 0..all_rules.size {
     invariant is_after_rules(all_rules, index, old sentence, sentence)
+    invariant is_accounted_for(all_rules, old sentence, sentence)
 
-    if sweep(rule, index, edit sentence) { has_changed = true }
+    if sweep(all_rules, index, edit sentence) { has_changed = true }
   }
 
   has_changed
 }
 
 // Returns whether any reading was removed.
-fn sweep(rule: Rule, rule_index: Size, edit sentence: List<Word>) -> Bool {
+fn sweep(all_rules: [Rule], rule_index: Size, edit sentence: List<Word>) -> Bool {
+  require rule_index < all_rules.size
+  spec rule = all_rules[rule_index]
+  claim is_accounted_for(all_rules, old sentence, sentence)
   claim is_after_words(rule, rule_index, sentence.size, old sentence, sentence)
   claim is_narrowed(sentence, old sentence)
   claim if result {
@@ -54,25 +60,28 @@ fn sweep(rule: Rule, rule_index: Size, edit sentence: List<Word>) -> Bool {
   var has_changed = false
   for at in 0..sentence.size {
     invariant is_after_words(rule, rule_index, at, old sentence, sentence)
+    invariant is_accounted_for(all_rules, old sentence, sentence)
 
-    if try_rule(rule, rule_index, edit sentence, at) { has_changed = true }
+    if try_rule(all_rules, rule_index, edit sentence, at) { has_changed = true }
   }
 
   has_changed
 }
 
 // Returns whether any reading was removed.
-fn try_rule(rule: Rule, rule_index: Size, edit sentence: List<Word>, at: Size) -> Bool {
-  require at < sentence.size
-  claim is_after_try(rule, rule_index, at, old sentence, sentence)
+fn try_rule(all_rules: [Rule], rule_index: Size, edit sentence: List<Word>, at: Size) -> Bool {
+  require rule_index < all_rules.size, at < sentence.size
+  claim is_accounted_for(all_rules, old sentence, sentence)
+  claim is_after_try(all_rules[rule_index], rule_index, at, old sentence, sentence)
   claim is_narrowed(sentence, old sentence)
-  claim result == can_remove(rule, old sentence, at)
+  claim result == can_remove(all_rules[rule_index], old sentence, at)
   claim if result {
     reading_count(sentence) < reading_count(old sentence)
   } else {
     sentence == old sentence
   }
 
+  rule = all_rules[rule_index]
   if not can_remove(rule, sentence, at) { return false }
   sentence[at].remove(rule.target, matching: rule.action == :discard, rule_index: rule_index)
   true
@@ -135,8 +144,30 @@ spec fn is_after_rounds(all_rules: [Rule], count: Int, before: [Word], now: [Wor
   }
 }
 
+// The rules have been run in that way some number of times.
+pub spec fn is_after_run(all_rules: [Rule], before: [Word], now: [Word]) -> Bool {
+  any rounds: Rounds { is_after_rounds(all_rules, rounds.count, before, now) }
+}
+
+// No reading vanishes without a record, and no new record is false.
+spec fn is_accounted_for(all_rules: [Rule], before: [Word], now: [Word]) -> Bool {
+  now.size == before.size and every at in 0..now.size {
+    (every reading: Reading { now[at].has_had(reading) == before[at].has_had(reading) })
+      and every removal in now[at].removed {
+        before[at].removed.has(removal) or is_true_of(now[at], removal, all_rules)
+      }
+  }
+}
+
+// The reading has gone, and the rule that's named for it is against it.
+pub spec fn is_true_of(word: Word, removal: Removal, all_rules: [Rule]) -> Bool {
+  not word.readings.has(removal.reading)
+    and all_rules.get(removal.rule_index) is some(rule)
+    and rule.rejects(removal.reading)
+}
+
 // Wherever the rule's conditions hold, it matches either all of a word's readings or none of them.
-spec fn is_spent(rule: Rule, sentence: [Word]) -> Bool {
+pub spec fn is_spent(rule: Rule, sentence: [Word]) -> Bool {
   rule.action is :expect_mutation(_) or every at in 0..sentence.size {
     if rule.fits(sentence, at) { is_undivided(sentence[at], rule) }
   }

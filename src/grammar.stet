@@ -1,16 +1,66 @@
 // All that the editors supply.
 import ./elimination
-import ./lexicon { Lexicon }
+import ./lexicon { Lexicon, Reading }
 import ./mutations { Table }
 import ./rules { Rule }
 import ./tokens { Token }
 import ./words { Word }
 
-pub data Grammar { changes: Table, word_list: Lexicon, rules: List<Rule> }
+pub type Grammar {
+  pub readonly changes: Table,
+  pub readonly word_list: Lexicon,
+  pub readonly rules: List<Rule>,
+}
+  // Words are looked up and corrected by the same table.
+  claim identical(@word_list.changes, @changes)
+  claim every rule in @rules { rule.never_guesses() }
+
+pub fn Grammar.new(
+  take changes: Table,
+  take word_list: Lexicon,
+  take all_rules: List<Rule>,
+) -> Grammar {
+  proved require identical(word_list.changes, changes)
+  proved require every rule in all_rules { rule.never_guesses() }
+
+  Grammar { changes, word_list, rules: all_rules }
+}
 
 // The words of a sentence, with the readings that the rules leave them.
 pub fn Grammar.analyze(self, written: [Token]) -> List<Word> {
+  claim elimination.is_after_run(@rules, words.look_up(written, @word_list), result)
+  claim every rule in @rules { elimination.is_spent(rule, result) }
+  claim every word in result { is_faithful(word, self) }
+
   var sentence = words.look_up(written, @word_list)
+  spec listed = sentence
   elimination.run(@rules, edit sentence)
+  prove every at, word in sentence { is_faithful(word, self) } by {
+    stays_faithful(listed[at], word, self)
+  }
+
   sentence
+}
+
+// A listed word is never left without a reading, and no other word is given one. Each reading that
+// a word could have is either kept, or put down to a rule that's against it.
+pub spec fn is_faithful(word: Word, grammar: Grammar) -> Bool {
+  opaque
+
+  (every reading: Reading {
+    word.has_had(reading) == words.is_allowed(reading, word.token, grammar.word_list)
+  })
+    and (word.removed.is_empty() or not word.is_unknown())
+    and every removal in word.removed { elimination.is_true_of(word, removal, grammar.rules) }
+}
+
+proof fn stays_faithful(listed: Word, word: Word, grammar: Grammar) {
+  require listed.is_as_listed(grammar.word_list) and listed.removed.is_empty()
+  require word.token == listed.token
+  require every reading: Reading { word.has_had(reading) == listed.has_had(reading) }
+  require every removal in word.removed {
+    listed.removed.has(removal) or elimination.is_true_of(word, removal, grammar.rules)
+  }
+
+  claim is_faithful(word, grammar)
 }

@@ -47,7 +47,7 @@ fn load_grammar(folder: cli.File) -> Grammar {
   changes = parse_file(folder, "mutations.txt", source => mutations.parse(source, letters))
   word_list = parse_file(folder, "words.txt", source => lexicon.parse(source, changes))
   all_rules = parse_file(folder, "rules.txt", source => rules.parse(source, changes, word_list))
-  Grammar { changes, word_list, rules: all_rules }
+  Grammar(changes, word_list, all_rules)
 }
 
 // Passes on each article's name and text.

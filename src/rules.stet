@@ -33,7 +33,7 @@ pub spec fn Rule.rejects(self, reading: Reading) -> Bool {
 }
 
 // A rule that asks for a mutation has only conditions that are certain.
-spec fn Rule.never_guesses(self) -> Bool {
+pub spec fn Rule.never_guesses(self) -> Bool {
   @action is :keep | :discard or every condition in @conditions { condition.certainty != :may_be }
 }
 

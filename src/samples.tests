@@ -59,5 +59,5 @@ pub fn sentence(text: Str) -> List<Word> {
 pub fn rules_of(source: Str) -> List<Rule> { rules.parse(source, changes(), word_list()) }
 
 pub fn grammar_of(rules_file: Str) -> Grammar {
-  Grammar { changes: changes(), word_list: word_list(), rules: rules_of(rules_file) }
+  Grammar(changes(), word_list(), rules_of(rules_file))
 }

@@ -17,6 +17,10 @@ pub data Removal { reading: Reading, rule_index: Size }
 
 pub fn Word.is_unknown(self) -> Bool { @readings.is_empty() }
 
+pub spec fn Word.has_had(self, reading: Reading) -> Bool {
+  @readings.has(reading) or any removal in @removed { removal.reading == reading }
+}
+
 // Removes the readings that match the pattern, or the ones that don't.
 pub fn Word.remove(edit self, pattern: Pattern, matching: Bool, rule_index: Size) {
   proved require any reading in @readings { pattern.matches(reading) != matching }
@@ -71,6 +75,8 @@ pub spec fn Word.is_as_listed(self, word_list: Lexicon) -> Bool {
 }
 
 pub spec fn is_allowed(reading: Reading, token: Token, word_list: Lexicon) -> Bool {
+  opaque
+
   match token.kind {
     :word => word_list.allows(token.text, reading)
     :mark => reading == lexicon.punctuation(token.text)
