@@ -1,5 +1,5 @@
 // Decides whether a word is misspelled, given the readings that remain.
-import ./grammar { Grammar }
+import ./grammar { Grammar, is_faithful }
 import ./lexicon { Reading }
 import ./mutations { Table }
 import ./rules { Rule }
@@ -44,8 +44,48 @@ pub fn suggest(grammar: Grammar, sentence: [Word], at: Size) -> Text? {
   wanted
 }
 
+// Only a listed word is corrected, and only its start changes, however it's read.
+pub proof fn changes_only_the_start(
+  grammar: Grammar,
+  sentence: [Word],
+  at: Size,
+  reading: Reading,
+) {
+  require at < sentence.size and is_faithful(sentence[at], grammar)
+
+  spec word = sentence[at]
+
+  require word.token.kind == :word and word.readings.has(reading)
+
+  spec stem = grammar.changes.stem(reading.entry.word)
+  claim grammar.word_list.entries.has(reading.entry)
+  claim if reading.entry.spelling(grammar.changes, reading.mutation) returns _ {
+    writing.normalize(word.token.text).ends_with(stem)
+  }
+
+  claim if suggest(grammar, sentence, at) is some(spelling) { spelling.ends_with(stem) }
+
+  prove word.has_had(reading)
+  prove grammar.word_list.allows(word.token.text, reading)
+  prove reading.is_spelled(writing.normalize(word.token.text), grammar.changes)
+  prove reading.entry.word.ends_with(stem)
+  prove reading.entry.spelling(grammar.changes, reading.mutation).ends_with(stem)
+}
+
 // The rules that ask for a spelling of any of the word's readings.
 pub fn rules_behind(grammar: Grammar, sentence: [Word], at: Size) -> List<Rule> {
+  require at < sentence.size
+
+  // A correction is shown with every rule that asks for it, and with no other. There's always one.
+  claim if suggest(grammar, sentence, at) is some(spelling) {
+    not result.is_empty() and every rule: Rule {
+      result.has(rule)
+        == (grammar.rules.has(rule) and any reading in sentence[at].readings {
+          asked_by(rule, grammar.changes, sentence, at, reading) == spelling
+        })
+    }
+  }
+
   grammar.rules.filter(rule => sentence[at].readings.any(reading => {
     asked_by(rule, grammar.changes, sentence, at, reading) is not none
   }))

@@ -60,6 +60,8 @@ pub fn Entry.spelling(self, changes: Table, mutation: Str) -> Text {
     result == changes.apply(mutation, @word)
   }
 
+  claim result.ends_with(changes.stem(@word))
+
   // A word of one letter isn't dropped altogether.
   claim if @word.size > 0 { result.size > 0 }
 

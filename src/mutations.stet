@@ -93,9 +93,23 @@ pub fn Table.apply(self, mutation: Str, word: Str) -> Text {
   }
 
   claim if mutation == radical or not @names.has(mutation) { result == word }
+  claim result.ends_with(@stem(word))
 
   letter = @alphabet.first_letter(word) else return word
   row = @replacements.get(letter) else return word
   replacement = row.get(mutation) else return word
   replacement + word[letter.size..]
+}
+
+// All of a word from the word list but its first letter, which is the part that never changes.
+pub fn Table.stem(self, word: Str) -> Str {
+  from word
+  claim if @alphabet.first_letter(word) is some(first) {
+    first.bytes + result.bytes == word.bytes
+  } else {
+    result == word
+  }
+
+  letter = @alphabet.first_letter(word) else return word
+  word[letter.size..]
 }
