@@ -22,7 +22,8 @@
   headline needs a blank line after it.
 - Case is ignored, but a word that's listed with a capital is only found where it has one.
 - Accents matter, but not how they were typed. Nor do curly apostrophes or soft hyphens.
-- A suggestion keeps the writer's capitals, and the rest of the word as it was typed.
+- A suggestion keeps the writer's capitals, and all after the listed word's first letter as it was
+  typed. If a capital would make it another word, as `SS` for `ß`, it's printed in lower case.
 - Letters that are joined by `-`, `.`, `@`, `/` or `_` are one word, so addresses are left alone. A
   word that's broken over two lines is read as two, and the first keeps its hyphen.
 - A word with an apostrophe is only split if it's unknown as a whole and its ending is listed.

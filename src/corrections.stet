@@ -44,6 +44,20 @@ pub fn suggest(grammar: Grammar, sentence: [Word], at: Size) -> Text? {
   wanted
 }
 
+// The suggestion as it's printed, in the writer's own capitals and accents.
+pub fn suggest_as_typed(grammar: Grammar, sentence: [Word], at: Size) -> Text? {
+  require at < sentence.size
+  claim if suggest(grammar, sentence, at) is some(spelling) {
+    result is some(typed) and (writing.normalize(typed) == spelling or typed == spelling)
+  } else {
+    result is none
+  }
+
+  spelling = try suggest(grammar, sentence, at)
+  word = sentence[at]
+  writing.respell(word.token.text, spelling, grammar.changes.stem(word.readings[0].entry.word))
+}
+
 // Only a listed word is corrected, and only its start changes, however it's read.
 pub proof fn changes_only_the_start(
   grammar: Grammar,

@@ -54,6 +54,15 @@ test "a rule that settled a neighbor is named too" with scenarios {
   })
 }
 
+test "a suggestion changes nothing after the first letter" with scenarios {
+  with_tool(() => {
+    write_file("cy/words.txt", samples.words_file + "\nCDau noun fem")
+    lines = run_command("check cy", input: "y CDau. y CHath").stdout.lines()
+    expect lines.filter(line => line.starts_with("stdin:"))
+      == ["stdin:1:3: CDau -> GDau", "stdin:1:11: CHath -> Gath"]
+  })
+}
+
 test "an article with no slips exits with 0" with scenarios {
   with_tool(() => {
     expect run_command("check cy", input: "Y llong, y chwaer, y cathod, y. Cath")

@@ -4,7 +4,6 @@ import ./corrections
 import ./grammar { Grammar }
 import ./rules { Rule }
 import ./words { Removal, Word }
-import ./writing
 
 const excerpt_reach = 4  // how many words and marks are quoted on each side
 
@@ -23,10 +22,9 @@ pub fn suggestions(file: Str, sentence: [Word], grammar: Grammar, edit totals: T
     totals.words += 1
     if word.is_unknown() { totals.unknown += 1 }
 
-    spelling = corrections.suggest(grammar, sentence, at) else continue
+    corrected = corrections.suggest_as_typed(grammar, sentence, at) else continue
     totals.suggestions += 1
-    written = word.token.text
-    add_line(edit output, "{place(file, word)}: {written} -> {writing.respell(written, spelling)}")
+    add_line(edit output, "{place(file, word)}: {word.token.text} -> {corrected}")
     add_line(edit output, "  {excerpt(sentence, at)}")
     for line in explain(grammar, sentence, at) { add_line(edit output, "  {line}") }
   }

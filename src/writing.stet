@@ -26,28 +26,43 @@ pub fn normalize(written: Str) -> Text {
 
 pub fn has_capital(written: Str) -> Bool { written.char_list().any(char => unicode.is_upper(char)) }
 
-// Puts a normalized spelling in the writer's style. The end that the two share is kept as it was
-// typed, and a capital moves to the new first character: "Pen-y-Bont" becomes "Mhen-y-Bont".
-pub fn respell(written: Str, spelling: Str) -> Text {
-  kept = shared_end(written, spelling)
-  start = spelling.trim_suffix(normalize(kept))
-  if is_all_capitals(written) { return unicode.upper(start) + kept }
+// Puts a normalized spelling in the writer's style. The stem is the normalized end that both share.
+pub fn respell(written: Str, spelling: Str, stem: Str) -> Text {
+  claim normalize(result) == spelling or result == spelling
 
-  // The first character that's kept may gain or lose the capital, as in "Ardd" and "Hafal".
-  pivot = unicode.first_graphemes(kept, 1)
-  rest = kept[pivot.size..]
-  respelled = start + unicode.lower_simple(pivot) + rest
-  if has_capital(written.trim_suffix(rest)) { capitalize(respelled) } else { respelled }
+  // A capital can make another word, as when ß becomes SS, and the spelling matters more.
+  styled = restyle(written, spelling, stem)
+  if normalize(styled) == spelling { styled } else { spelling }
 }
 
-fn shared_end(written: Str, spelling: Str) -> Str {
+// The stem is kept as it was typed, and a capital moves to the new first character: "Pen-y-Bont"
+// becomes "Mhen-y-Bont".
+fn restyle(written: Str, spelling: Str, stem: Str) -> Text {
+  (old_start, kept) = cut_at_stem(written, stem)
+  start = spelling.trim_suffix(stem)
+  if is_all_capitals(written) { return unicode.upper(start) + kept }
+  if has_capital(old_start) { return recase_first(start + kept, unicode.upper_char) }
+
+  // Where the first letter was dropped, the stem has the word's capital, as in "Ardd".
+  lowered = recase_first(kept, unicode.lower_char)
+  if old_start.is_empty() and lowered != kept {
+    recase_first(start + lowered, unicode.upper_char)
+  } else {
+    start + kept
+  }
+}
+
+fn cut_at_stem(written: Str, stem: Str) -> (Str, Str) {
   from written
 
-  for (at, _) in unicode.char_indices(written) {
-    if spelling.ends_with(normalize(written[at..])) { return written[at..] }
+  // There can be any number of invisible characters, and a cut after one is no different.
+  var is_new_cut = true
+  for (at, char) in unicode.char_indices(written) {
+    if is_new_cut and normalize(written[at..]) == stem { return (written[..at], written[at..]) }
+    is_new_cut = not unicode.is_default_ignorable(char)
   }
 
-  ""
+  (written, "")
 }
 
 fn is_all_capitals(written: Str) -> Bool {
@@ -55,7 +70,10 @@ fn is_all_capitals(written: Str) -> Bool {
   chars.count(char => unicode.is_upper(char)) > 1 and not chars.any(char => unicode.is_lower(char))
 }
 
-fn capitalize(text: Str) -> Text {
-  first = unicode.first_graphemes(text, 1)
-  unicode.upper(first) + text[first.size..]
+// Changes the first character that has a case.
+fn recase_first(text: Str, recase: fn(Char) -> Char) -> Text {
+  (before, rest) =
+    unicode.split_prefix_where(text, char => not (unicode.is_lower(char) or unicode.is_upper(char)))
+  first = rest.chars.first() else return text
+  "{before}{recase(first)}{rest[first.utf8_size()..]}"
 }

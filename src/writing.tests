@@ -8,31 +8,79 @@ test "a word is the same however it's typed" {
 test "an accent makes another word" { expect normalize("tân") != normalize("tan") }
 
 test "a capital moves to the new first character" {
-  expect respell("cath", "gath") == "gath"
-  expect respell(each("Caerdydd", "Gaerdydd", "CHaerdydd"), "nghaerdydd") == "Nghaerdydd"
-  expect respell("nGhaerdydd", "gaerdydd") == "Gaerdydd"
-  expect respell(each("Llanelli", "LLanelli"), "lanelli") == "Lanelli"
-  expect respell("Gwynedd", "wynedd") == "Wynedd"
-  expect respell("Wynedd", "ngwynedd") == "Ngwynedd"
-  expect respell("Dinbych", "ddinbych") == "Ddinbych"
-  expect respell("Ôl", "hôl") == "Hôl"
-  expect respell("O", "go") == "Go"
+  expect respell("cath", "gath", "ath") == "gath"
+  expect respell(each("Caerdydd", "Gaerdydd", "CHaerdydd"), "nghaerdydd", "aerdydd") == "Nghaerdydd"
+  expect respell("nGhaerdydd", "gaerdydd", "aerdydd") == "Gaerdydd"
+  expect respell(each("Llanelli", "LLanelli"), "lanelli", "anelli") == "Lanelli"
+  expect respell("Gwynedd", "wynedd", "wynedd") == "Wynedd"
+  expect respell("Wynedd", "ngwynedd", "wynedd") == "Ngwynedd"
+  expect respell("Dinbych", "ddinbych", "inbych") == "Ddinbych"
+  expect respell("Ôl", "hôl", "l") == "Hôl"
+  expect respell("O", "go", "o") == "Go"
 }
 
 test "a headline stays in capitals" {
-  expect respell("CŴN", "nghŵn") == "NGHŴN"
-  expect respell("GARDD", "ardd") == "ARDD"
+  expect respell("CŴN", "nghŵn", "ŵn") == "NGHŴN"
+  expect respell("GARDD", "ardd", "ardd") == "ARDD"
 }
 
 test "the rest of the word stays as it was typed" {
-  expect respell("Pen-y-Bont", "mhen-y-bont") == "Mhen-y-Bont"
-  expect respell("Tre’r-ddôl", "dre'r-ddôl") == "Dre’r-ddôl"
-  expect respell("ty\u{302}", "dŷ") == "dy\u{302}"
-  expect respell("Caer\u{ad}dydd", "gaerdydd") == "Gaer\u{ad}dydd"
+  expect respell("Pen-y-Bont", "mhen-y-bont", "en-y-bont") == "Mhen-y-Bont"
+  expect respell("Tre’r-ddôl", "dre'r-ddôl", "re'r-ddôl") == "Dre’r-ddôl"
+  expect respell("ty\u{302}", "dŷ", "ŷ") == "dy\u{302}"
+  expect respell("Caer\u{ad}dydd", "gaerdydd", "aerdydd") == "Gaer\u{ad}dydd"
 }
 
 test "what's printed is the spelling that was wanted" {
   rest = each("", "a", "ŴN", "hal", "y\u{302}’r", "\u{ad}la-Ll")
   spelling = each("g", "ngh", "l", "ha", "") + normalize(rest)
-  expect normalize(respell(each("c", "Ch", "LL", "A", "nG") + rest, spelling)) == spelling
+  written = each("c", "Ch", "LL", "A", "nG") + rest
+  expect normalize(restyle(written, spelling, normalize(rest))) == spelling
+}
+
+test "a capital in the second letter stays" {
+  expect respell("CDau", "nghdau", "dau") == "NghDau"
+  expect respell("mRNA", "frna", "rna") == "fRNA"
+}
+
+test "a capital isn't lost on a soft hyphen" {
+  expect respell("G\u{ad}ardd", "ardd", "ardd") == "\u{ad}Ardd"
+}
+
+test "a capital that would make another word is left out" {
+  expect respell("SAL", "ßal", "al") == "ßal"
+  expect respell("Ial", "ıal", "al") == "ıal"
+}
+
+table Start | plain: Str | capital: Str | typed: Str {
+  single    | "c"        | "C"          | "C"
+  double    | "ll"       | "Ll"         | "LL"
+  triple    | "ngh"      | "Ngh"        | "nGh"
+  accented  | "hô"       | "Hô"         | "hO\u{302}"
+}
+
+table Piece   | typed: Str  | plain: Str {
+  small       | "h"         | "h"
+  capital     | "H"         | "h"
+  doubled     | "L"         | "l"
+  accented    | "Ŵ"         | "ŵ"
+  two_part    | "y\u{302}"  | "ŷ"
+  apostrophe  | "’r"        | "'r"
+  hyphen      | "\u{2011}B" | "-b"
+  soft_hyphen | "\u{ad}a"   | "a"
+}
+
+test "any stem is kept as it was typed" (from: Start, to: Start, pieces: List<Piece>) {
+  // The last letter keeps the word from being a headline.
+  kept = pieces.map(piece => piece.typed).join("") + "a"
+  stem = pieces.map(piece => piece.plain).join("") + "a"
+  expect respell(from.plain + kept, to.plain + stem, stem) == to.plain + kept
+  expect respell(from.capital + kept, to.plain + stem, stem) == to.capital + kept
+  expect respell(from.typed + kept, to.plain + stem, stem) == to.capital + kept
+
+  // A first letter is dropped, and put back.
+  expect respell(from.plain + kept, stem, stem) == kept
+  expect respell(from.typed + "w" + kept, "w" + stem, "w" + stem) == "W" + kept
+  expect respell("w" + kept, to.plain + "w" + stem, "w" + stem) == to.plain + "w" + kept
+  expect respell("W" + kept, to.plain + "w" + stem, "w" + stem) == to.capital + "w" + kept
 }

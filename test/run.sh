@@ -44,3 +44,8 @@ expect_text err '40,000 suggestions in 300,000 words (10,000 unknown)'
 # Trying each of these apostrophes as the start of an ending would take minutes.
 awk 'BEGIN { for (i = 0; i < 1000000; i++) printf "a\047" }' > apostrophes
 expect_exit 0 timeout 30 "$PROGRAM" check "$project/welsh" apostrophes
+
+# So would trying each of these invisible characters as the end of a word's first letter.
+awk 'BEGIN { printf "y n"; for (i = 0; i < 500000; i++) printf "\315\217"; print "ghath" }' > hidden
+expect_exit 1 timeout 30 "$PROGRAM" check "$project/welsh" hidden
+expect_text out 'ghath -> gath'
