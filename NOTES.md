@@ -19,13 +19,13 @@
 
 ## Other rules that a user would notice
 - No rule looks past `.`, `!`, `?`, `…` or a blank line. A single line break is just a space, so a
-  headline needs a blank line after it.
+  headline needs a blank line after it. A line ends with LF or CR LF.
 - Case is ignored, but a word that's listed with a capital is only found where it has one.
 - Accents matter, but not how they were typed. Nor do curly apostrophes or soft hyphens.
 - A suggestion keeps the writer's capitals, and all after the listed word's first letter as it was
   typed. If a capital would make it another word, as `SS` for `ß`, it's printed in lower case.
 - Letters that are joined by `-`, `.`, `@`, `/` or `_` are one word, so addresses are left alone. A
-  word that's broken over two lines is read as two, and the first keeps its hyphen.
+  word that's broken over two lines is read as two, and the first keeps its hyphen, even a soft one.
 - A word with an apostrophe is only split if it's unknown as a whole and its ending is listed.
 - If `skipping` meets a word that only may match, `is` and `cannot be` have to hold whether or not
   it's skipped, and `may be` one way or the other. An unknown word is never skipped.

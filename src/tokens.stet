@@ -47,7 +47,7 @@ pub fn Token.split_at(self, at: Size) -> (Token, Token) {
 }
 
 fn split_line(source: Str, line: Int) -> List<Token> {
-  chars = source.char_list()
+  chars = unicode.split_suffix_where(source, char => char.is_space()).0.char_list()
   var found = List<Token>(), at = 0
   while at < chars.size {
     if chars[at].is_space() or unicode.is_default_ignorable(chars[at]) {
@@ -73,7 +73,7 @@ fn word_end(chars: [Char], start: Int) -> Int {
     goes_on = match chars.get(at + 1) {
       some(next) => is_joiner(chars[at]) and is_word_char(next)
       // Half a word keeps its hyphen, so that the "cath-" of "cathod" isn't taken for "cath".
-      none => writing.is_hyphen(chars[at])
+      none => writing.is_hyphen(chars[at]) or chars[at] == writing.soft_hyphen
     }
 
     if not goes_on { return at }

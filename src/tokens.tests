@@ -23,6 +23,7 @@ test "compounds, numbers and addresses stay whole" {
 
 test "a word that's broken over two lines keeps its hyphen" {
   expect sentences("y cath-\nod -\nci") == ["y cath- od - ci"]
+  expect sentences("y cath- \t\r\nod") == ["y cath- od"]
 }
 
 test "marks and phrases aren't words" {

@@ -1,6 +1,8 @@
 // The different ways in which people type the same word.
 import unicode
 
+pub const soft_hyphen: Char = '\u{ad}'
+
 pub fn is_apostrophe(char: Char) -> Bool { char is '\'' | '’' | '‘' | 'ʼ' }
 
 pub fn is_hyphen(char: Char) -> Bool { char is '-' | '\u{2010}' | '\u{2011}' }
@@ -20,6 +22,9 @@ pub fn normalize(written: Str) -> Text {
       plain.push_char(unicode.lower_char(char))
     }
   }
+
+  // A soft hyphen does show at the end of a line, where it marks half a word.
+  if written.ends_with("{soft_hyphen}") { plain.push('-') }
 
   unicode.nfc(plain)
 }
