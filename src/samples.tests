@@ -1,5 +1,6 @@
 // A little Welsh for the other tests to share.
 import ./alphabet
+import ./drawn { Language }
 import ./grammar { Grammar }
 import ./lexicon { Lexicon }
 import ./mutations { Table }
@@ -60,4 +61,10 @@ pub fn rules_of(source: Str) -> List<Rule> { rules.parse(source, changes(), word
 
 pub fn grammar_of(rules_file: Str) -> Grammar {
   Grammar(changes(), word_list(), rules_of(rules_file))
+}
+
+pub fn grammar_in(language: Language, rules_file: Str) -> Grammar {
+  cells = mutations.parse(language.mutations_file(), alphabet.parse(language.alphabet_file()))
+  listed = lexicon.parse(language.words_file(), cells)
+  Grammar(cells, listed, rules.parse(rules_file, cells, listed))
 }

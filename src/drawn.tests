@@ -1,0 +1,219 @@
+// Random languages and articles for the model's tests. Each is kept both as plain data, for the
+// model, and as the text of its files, for the real code. Nothing here calls the real code.
+import random { Rng }
+import unicode
+
+pub data Language {
+  letters: List<Text>,
+  mutations: List<Text>,
+  cells: Map<(Text, Text), Text>,  // by letter and mutation
+  entries: List<Entry>,
+}
+
+pub data Entry { word: Text, tags: List<Text>, is_name: Bool = false }
+
+pub type Style = lower | capital | headline
+
+// A word or a mark, and where it is in its article.
+pub data Item {
+  plain: Text,
+  style: Style,
+  is_mark: Bool,
+  line: Int,
+  column: Int,
+  follows_space: Bool,
+}
+
+pub data Article { text: Text = "", sentences: List<List<Item>> = [] }
+
+pub fn pick<T: Copy>(edit rng: Rng, items: [T]) -> T { items[rng.below(items.size)] }
+
+// Its words are so alike that one's mutation is often another word, or another's mutation.
+pub fn language(edit rng: Rng) -> Language {
+  var letters: List<Text> = ["a", "c", "d", "g", "h", "l", "n", "ŵ"]
+  for pair in ["ch", "dd", "ll", "ng"] {
+    if rng.chance(0.5) { letters.push(pair) }
+  }
+
+  rng.shuffle(edit letters)
+  names: List<Text> = ["soft", "nasal", "aspirate"]
+  mutations = rng.sample(names, 1 + rng.below(3))
+  var cells = Map<(Text, Text), Text>()
+  for letter in letters {
+    for mutation in mutations {
+      if rng.chance(0.75) {
+        cells[(letter, mutation)] = pick(edit rng, ["", "g", "l", "ch", "dd", "ngh", "hŵ"])
+      }
+    }
+  }
+
+  Language { letters, mutations, cells, entries: entries(edit rng) }
+}
+
+fn entries(edit rng: Rng) -> List<Entry> {
+  var found = List<Entry>()
+  for _ in 0..2 + rng.below(4) {
+    start = pick(edit rng, ["c", "ch", "g", "ng", "l", "ll", "d", "dd", "ŵ", "k"])
+    word = start + pick(edit rng, ["an", "an", "lan", ""])
+    for _ in 0..1 + rng.below(3) {
+      found.push(Entry { word, tags: tags(edit rng), is_name: rng.chance(0.1) })
+    }
+  }
+
+  for _ in 0..rng.below(3) { found.push(Entry { word: "'r", tags: tags(edit rng) }) }
+  rng.shuffle(edit found)
+  found
+}
+
+fn tags(edit rng: Rng) -> List<Text> {
+  var found: List<Text> = [pick(edit rng, ["noun", "verb", "adj"])]
+  if rng.chance(0.4) { found.push("fem") }
+  if rng.chance(0.1) { found.push("fixed") }
+  found
+}
+
+pub fn Language.alphabet_file(self) -> Text { @letters.join(" ") }
+
+pub fn Language.mutations_file(self) -> Text {
+  var file = "letter {@mutations.join(" ")}\n"
+  for letter in @letters {
+    row: List<Text> = @mutations.map(mutation => match @cells.get((letter, mutation)) {
+      none => "."
+      some(cell) => if cell.is_empty() { "(drop)" } else { "{cell}" }
+    })
+
+    if row.any(cell => cell != ".") { file += "{letter} {row.join(" ")}\n" }
+  }
+
+  file
+}
+
+pub fn Language.words_file(self) -> Text {
+  var file = ""
+  for entry in @entries {
+    style: Style = if entry.is_name { :capital } else { :lower }
+    file += "{style.write(entry.word)} {entry.tags.join(" ")}\n"
+  }
+
+  file
+}
+
+pub fn Language.first_letter(self, word: Str) -> Text? {
+  for size in [2, 1] {
+    start = unicode.first_graphemes(word, size)
+    if @letters.has(start) { return start }
+  }
+
+  none
+}
+
+// What the table makes of a word, whether or not the word is fixed.
+pub fn Language.mutated(self, word: Str, mutation: Str) -> Text {
+  letter = @first_letter(word) else return word
+  cell = @cells.get((letter, mutation)) else return word
+  mutated = cell + word.trim_prefix(letter)
+  if mutated.is_empty() { word } else { mutated }
+}
+
+pub fn Style.write(self, plain: Str) -> Text {
+  first = unicode.first_graphemes(plain, 1)
+  styled: Text = match self {
+    :lower => plain
+    :capital => unicode.upper(first) + plain[first.size..]
+    :headline => unicode.upper(plain)
+  }
+
+  styled.replace("'", "’")
+}
+
+pub fn Item.typed(self) -> Text { @style.write(@plain) }
+
+pub fn article(edit rng: Rng, language: Language) -> Article {
+  var drawn = Article {}
+  for _ in 0..1 + rng.below(3) {
+    drawn.sentences.push([])
+    for _ in 0..1 + rng.below(7) {
+      drawn.add_word(edit rng, language)
+      if rng.chance(0.1) { drawn.add(pick(edit rng, [",", ";"]), is_mark: true) }
+      drawn.text += pick(edit rng, [" ", " ", "  ", "\n"])
+    }
+
+    if rng.chance(0.25) {
+      drawn.text += "\n\n"
+    } else {
+      drawn.add(pick(edit rng, [".", "!", "?", "…"]), is_mark: true)
+      drawn.text += " "
+    }
+  }
+
+  drawn
+}
+
+fn Article.add_word(edit self, edit rng: Rng, language: Language) {
+  listed = pick(edit rng, language.entries.filter(entry => entry.word != "'r")).word
+  mutation = pick(edit rng, language.mutations)
+  plain: Text = match rng.below(12) {
+    0 => "xyz"
+    1..=5 => listed
+    else => language.mutated(listed, mutation)
+  }
+
+  var style = pick(edit rng, [Style.lower, :lower, :capital, :headline])
+  if style == :headline and plain.char_count() == 1 { style = :capital }
+  if not rng.chance(0.15) {
+    @add(plain, style)
+  } else if language.entries.any(entry => entry.word == "'r") {
+    @add(plain, style)
+    @add("'r")
+  } else {
+    @add(plain + "'r", style)
+  }
+}
+
+fn Article.add(edit self, plain: Str, style: Style = :lower, is_mark: Bool = false) {
+  before = @text.split('\n').last() else ""
+  item = Item {
+    plain,
+    style,
+    is_mark,
+    line: @text.count("\n") + 1,
+    column: before.char_count() + 1,
+    follows_space: before.is_empty() or before.ends_with(" "),
+  }
+
+  @text += item.typed()
+  @sentences[@sentences.size - 1].push(item)
+}
+
+// One way to read a word.
+pub data Reading { entry: Entry, mutation: Text }
+
+pub fn Language.spelled(self, entry: Entry, mutation: Str) -> Text {
+  if entry.tags.has("fixed") { entry.word } else { @mutated(entry.word, mutation) }
+}
+
+// Tries every line of the word list under every mutation.
+pub fn Language.readings(self, item: Item) -> List<Reading> {
+  if item.is_mark {
+    return [
+      Reading { entry: Entry { word: item.plain, tags: ["punctuation"] }, mutation: "radical" },
+    ]
+  }
+
+  var found = List<Reading>()
+  for entry in @entries.filter(entry => not entry.is_name or item.style != :lower) {
+    if entry.word == item.plain {
+      found.push_unique(Reading { entry, mutation: "radical" })
+    } else {
+      for mutation in @mutations.filter(mutation => @spelled(entry, mutation) == item.plain) {
+        found.push_unique(Reading { entry, mutation })
+      }
+    }
+  }
+
+  found
+}
+
+pub fn Reading.shown(self) -> Text {
+  "\"{@entry.word}\" {@entry.tags.join(" ")} {@mutation}".trim_suffix(" radical")
+}

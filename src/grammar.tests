@@ -1,0 +1,23 @@
+import random
+import ./drawn
+import ./samples
+
+test "in any language, an article's words are found with all their readings" (seed: u64) {
+  var rng = random.new(seed)
+  language = drawn.language(edit rng)
+  article = drawn.article(edit rng, language)
+  expected = article.sentences.map(items => items.map(item => {
+    (item.typed(), item.line, item.column, language.readings(item).map(reading => reading.shown()))
+  }))
+
+  grammar = samples.grammar_in(language, "")
+  var found = List<List<(Text, Int, Int, List<Text>)>>()
+  tokens.each_sentence(article.text, written => {
+    found.push(grammar.analyze(written).map(word => {
+      token = word.token
+      (copy token.text, token.line, token.column, word.readings.map(reading => reading.describe()))
+    }))
+  })
+
+  expect found == expected
+}
