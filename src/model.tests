@@ -1,134 +1,106 @@
-// Compares the checker with a slow model, on generated rules and sentences. The model is written
-// from the spec and README.md, and calls nothing of the real code's.
+// Compares all that the commands print with a slow model, on random grammars and articles. The
+// model is written from the spec and README.md, and calls nothing of the real code's.
+import random
+import ./drawn { Article, Item, Language, Reading }
+import ./drawn_rules { Choice, Condition, Pattern, Rule }
 import ./report
 import ./samples
 import ./tokens
 
-type Tag = noun | verb | adj | place | article
-type Mutation = radical | soft | nasal
+data Word { item: Item, readings: List<Reading>, losses: List<Text> = [] }
 
-// Some lines of the sample word list, with their spellings worked out by hand.
-table Entry | tag: Tag | radical: Str | soft: Str | nasal: Str {
-  the       | :article | "y"          | "y"       | "y"
-  song      | :noun    | "cân"        | "gân"     | "nghân"
-  sings     | :verb    | "cân"        | "gân"     | "nghân"
-  sister    | :noun    | "chwaer"     | "chwaer"  | "chwaer"
-  trunk     | :noun    | "Bôn"        | "Fôn"     | "Môn"
-  anglesey  | :place   | "Môn"        | "Fôn"     | "Môn"
-  blue      | :adj     | "glas"       | "las"     | "nglas"
-  blueness  | :noun    | "glas"       | "las"     | "nglas"
-}
-
-table Written   | text: Str {
-  song          | "cân"
-  soft_song     | "gân"
-  blue          | "las"
-  anglesey      | "Môn"
-  soft_anglesey | "Fôn"
-  sister        | "chwaer"
-  the           | "y"
-  unknown       | "xyz"
-}
-
-table Verb | text: Str {
-  may      | "may be"
-  must     | "is"
-  cannot   | "cannot be"
-}
-
-type Offset = Int where -2 <= it <= 2
-type Action = keep | discard | ask(Mutation)
-data Pattern { tag: Tag, is_negated: Bool }
-
-data Condition { offset: Offset, verb: Verb, pattern: Pattern, skipping: Pattern? }
-  where offset != 0 or skipping is none
-
-data Rule { action: Action, target: Pattern, condition: Condition? }
-  where not (action is :ask(_) and condition is some(asked) and asked.verb == :may)
-
-type Sentence = List<Written> where it.size <= 6
-
-fn Entry.spelled(self, mutation: Mutation) -> Text {
-  match mutation {
-    :radical => @radical
-    :soft => @soft
-    :nasal => @nasal
-  }
-}
-
-fn Pattern.takes(self, entry: Entry) -> Bool { (entry.tag == @tag) != @is_negated }
-
-fn Pattern.source(self) -> Text {
-  if @is_negated { "not {@tag.name}" } else { @tag.name }
-}
-
-fn Rule.source(self, number: Int) -> Text {
-  action = match @action {
-    :keep => "keep"
-    :discard => "discard"
-    :ask(mutation) => "expect {mutation.name} on"
-  }
-
-  heading = "r{number}: {action} {@target.source()}\n"
-  condition = @condition else return heading
-  skipping = condition.skipping.map(skipped => " skipping {skipped.source()}") else ""
-  "{heading}if {condition.offset} {condition.verb.text} {condition.pattern.source()}{skipping}\n"
-}
+// A sentence, as the rules have left it so far.
+data Model { language: Language, rules: List<Rule>, words: List<Word> }
 
 type Outcome = matched | missed | edge | unknown
 
-// What the search finds under each way of choosing the neighbors' readings.
-fn Condition.outcomes(self, readings: [List<Entry>], at: Int) -> List<Outcome> {
-  entries = readings.get(at) else return [:edge]
-  if entries.is_empty() { return [:unknown] }
+fn Model.has(self, reading: Reading, choice: Choice) -> Bool {
+  match choice {
+    :tag(tag) => reading.entry.tags.has(tag)
+    :word(word) => reading.entry.word == word
+    :letter(letter) => @language.first_letter(reading.entry.word) == letter
+    :mutation(mutation) => reading.mutation == mutation
+    :set(_, members) => members.any(member => @has(reading, member))
+  }
+}
 
-  var found = List<Outcome>()
-  for entry in entries {
-    if @skipping is some(skipped) and skipped.takes(entry) {
-      found.append(@outcomes(readings, at + @offset.sign()))
+fn Model.takes(self, pattern: Pattern, reading: Reading) -> Bool {
+  for term in pattern.terms {
+    count = term.choices.count(choice => @has(reading, choice))
+    if (term.is_negated and count > 0) or (not term.is_negated and count == 0) { return false }
+  }
+
+  true
+}
+
+// What the search finds, and where, under each way of choosing the neighbors' readings.
+fn Model.outcomes(self, condition: Condition, at: Int) -> List<(Outcome, Int)> {
+  word = @words.get(at) else return [(:edge, at)]
+  if word.readings.is_empty() { return [(:unknown, at)] }
+
+  var found = List<(Outcome, Int)>(), is_skipped = false
+  for reading in word.readings {
+    if condition.skipping is some(skipped) and @takes(skipped, reading) {
+      is_skipped = true
     } else {
-      found.push(if @pattern.takes(entry) { :matched } else { :missed })
+      found.push((if @takes(condition.pattern, reading) { :matched } else { :missed }, at))
     }
+  }
+
+  if is_skipped {
+    found.append(@outcomes(condition, at + condition.offset.sign()))
   }
 
   found
 }
 
-fn Rule.applies(self, readings: [List<Entry>], at: Int) -> Bool {
-  condition = @condition else return true
-  outcomes = condition.outcomes(readings, at + condition.offset)
-  match condition.verb {
-    :may => outcomes.has(:matched)
-    :must => outcomes.all(outcome => outcome == :matched)
-    :cannot => outcomes.all(outcome => outcome is :missed | :edge)
-  }
+fn Model.applies(self, rule: Rule, at: Int) -> Bool {
+  rule.conditions.all(condition => {
+    outcomes = @outcomes(condition, at + condition.offset).map(found => found.0)
+    match condition.verb {
+      :may => outcomes.has(:matched)
+      :must => outcomes.all(outcome => outcome == :matched)
+      :cannot => outcomes.all(outcome => outcome is :missed | :edge)
+    }
+  })
 }
 
-fn remaining(sentence: Sentence, rules: [Rule]) -> List<List<Entry>> {
-  var readings = sentence.map(word => {
-    Entry.all.filter(entry => Mutation.all.any(mutation => entry.spelled(mutation) == word.text))
-  })
+fn cited(rule: Rule) -> Text {
+  "{rule.name} (rules.txt:{rule.line})" + (rule.reason.map(reason => ": {reason}") else "")
+}
 
-  // No word has more than two readings, so a round for each word is enough.
-  for _ in sentence {
-    for rule in rules.filter(rule => rule.action is :keep | :discard) {
-      for at in 0..readings.size {
-        left = readings[at].filter(entry => rule.target.takes(entry) == (rule.action == :keep))
-        if rule.applies(readings, at) and not left.is_empty() { readings[at] = left }
+fn Model.try_each_rule(edit self) {
+  for rule in @rules.filter(rule => rule.action is :keep | :discard) {
+    for at in 0..@words.size {
+      had = copy @words[at].readings
+      left = had.filter(reading => @takes(rule.target, reading) == (rule.action == :keep))
+      if left.is_empty() or not @applies(rule, at) { continue }
+      for lost in had.filter(reading => not left.has(reading)) {
+        @words[at].losses.push("not {lost.shown()}, by {cited(rule)}")
       }
+
+      @words[at].readings = left
     }
   }
-
-  readings
 }
 
-fn correction(rules: [Rule], readings: [List<Entry>], at: Int) -> Text? {
+fn Model.new(language: Language, rules: [Rule], sentence: [Item]) -> Model {
+  words = sentence.map(item => Word { item, readings: language.readings(item) })
+  var model = Model { language, rules, words }
+  loop {
+    before = copy model.words
+    model.try_each_rule()
+    if model.words == before { return model }
+  }
+}
+
+fn Model.correction(self, at: Int) -> Text? {
   var spellings = List<Text>()
-  for entry in readings[at] {
+  for reading in @words[at].readings {
     var is_covered = false
-    for rule in rules {
-      if rule.action is :ask(mutation) and rule.target.takes(entry) and rule.applies(readings, at) {
-        spellings.push_unique(entry.spelled(mutation))
+    for rule in @rules {
+      if rule.action is :ask(mutation) and @takes(rule.target, reading) and @applies(rule, at) {
+        spellings.push_unique(@language.spelled(reading.entry, mutation))
         is_covered = true
       }
     }
@@ -136,27 +108,106 @@ fn correction(rules: [Rule], readings: [List<Entry>], at: Int) -> Text? {
     if not is_covered { return none }
   }
 
-  if spellings is [only] { only } else { none }
+  if spellings is [only] and only != @words[at].item.plain { only } else { none }
 }
 
-test "the checker agrees with the model" (sentence: Sentence, rules: List<Rule>) {
-  readings = remaining(sentence, rules)
-  var expected = List<Text>(), rules_file = ""
-  for at, word in sentence {
-    if correction(rules, readings, at) is some(right) and right != word.text {
-      expected.push("in:{at + 1}:1: {word.text} -> {right}")
+fn Model.reasons(self, at: Int) -> List<Text> {
+  var reasons = List<Text>(), involved: List<Int> = [at]
+  for rule in @rules.filter(rule => rule.action is :ask(_) and @applies(rule, at)) {
+    if not @words[at].readings.any(reading => @takes(rule.target, reading)) { continue }
+    reasons.push(cited(rule))
+    for condition in rule.conditions {
+      nearest = at + condition.offset
+      farthest = (@outcomes(condition, nearest).last() else panic("a search ends somewhere")).1
+      for seen in min(nearest, farthest)..=max(nearest, farthest) { involved.push(seen) }
     }
   }
 
-  for number, rule in rules { rules_file += rule.source(number) }
-  grammar = samples.grammar_of(rules_file)
-  var output = "", totals = report.Totals {}, tags = List<List<Text>>()
-  tokens.each_sentence(sentence.map(word => word.text).join("\n"), written => {
-    analyzed = grammar.analyze(written)
-    tags += analyzed.map(word => word.readings.map(reading => copy reading.entry.tags[0]))
-    output += report.suggestions("in", analyzed, grammar, edit totals)
+  for position in involved {
+    word = @words.get(position) else continue
+    for loss in word.losses { reasons.push_unique("{word.item.typed()} is {loss}") }
+  }
+
+  reasons
+}
+
+fn Model.excerpt(self, at: Int) -> Text {
+  var text = ""
+  for position, word in @words {
+    if (position - at).abs() > 4 { continue }
+    if word.item.follows_space { text += " " }
+    text += if position == at { "[{word.item.typed()}]" } else { word.item.typed() }
+  }
+
+  text.trim()
+}
+
+data Output { readings: Text = "", check: Text = "", totals: report.Totals = report.Totals {} }
+
+fn Model.print(self, edit output: Output) {
+  for at, word in @words {
+    if word.item.is_mark { continue }
+    heading = "in:{word.item.line}:{word.item.column}: {word.item.typed()}"
+    output.totals.words += 1
+    output.readings += "{heading}\n"
+    for line in word.readings.map(reading => reading.shown()) + word.losses {
+      output.readings += "  {line}\n"
+    }
+
+    if word.readings.is_empty() {
+      output.totals.unknown += 1
+      output.readings += "  unknown\n"
+    }
+
+    right = @correction(at) else continue
+    output.totals.suggestions += 1
+    output.check += "{heading} -> {word.item.style.write(right)}\n  {@excerpt(at)}\n"
+    for reason in @reasons(at) { output.check += "  {reason}\n" }
+  }
+}
+
+fn real_output(language: Language, rules_file: Str, article: Article) -> Output {
+  grammar = samples.grammar_in(language, rules_file)
+  var output = Output {}
+  tokens.each_sentence(article.text, written => {
+    sentence = grammar.analyze(written)
+    output.readings += report.readings("in", sentence, grammar.rules)
+    output.check += report.suggestions("in", sentence, grammar, edit output.totals)
   })
 
-  expect tags == readings.map(entries => entries.map(entry => "{entry.tag.name}"))
-  expect output.lines().filter(line => line.starts_with("in:")).join("\n") == expected.join("\n")
+  output
+}
+
+// Returns what both printed.
+fn compare(seed: u64) -> Output {
+  var rng = random.new(seed), expected = Output {}
+  language = drawn.language(edit rng)
+  book = drawn_rules.rulebook(edit rng, language)
+  article = drawn.article(edit rng, language)
+  for sentence in article.sentences { Model(language, book.rules, sentence).print(edit expected) }
+
+  found = real_output(language, book.file, article)
+  if found != expected {
+    files = [language.alphabet_file(), language.mutations_file(), language.words_file(), book.file]
+    Console.print("{files.join("\n")}\n{article.text}")
+  }
+
+  expect found == expected
+  found
+}
+
+test "the checker agrees with the model" (seed: u64) { _ = compare(seed) }
+
+// This fails if the drawing is changed so that the model has little left to check.
+test "it agrees on plenty of removals, corrections and explanations" {
+  set_time_limit(120s)
+  var removals = 0, corrections = 0, explained = 0
+  for seed in 0..2_000 {
+    output = compare(u64(seed))
+    removals += output.readings.count("  not ")
+    corrections += output.totals.suggestions
+    explained += output.check.count(" is not ")
+  }
+
+  expect removals > 2_000 and corrections > 500 and explained > 250
 }
