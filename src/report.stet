@@ -16,8 +16,19 @@ pub fn Totals.summary(self) -> Text {
 
 // Lists a sentence's corrections, each with the rules behind it.
 pub fn suggestions(file: Str, sentence: [Word], grammar: Grammar, edit totals: Totals) -> Text {
+  // The exit code comes from this count.
+  claim totals.suggestions
+    == old totals.suggestions
+      + range_list(0, sentence.size).count(at => is_corrected(grammar, sentence, at))
+  claim result.is_empty() == (totals.suggestions == old totals.suggestions)
+
   var output = ""
   for at, word in sentence {
+    invariant totals.suggestions
+      == old totals.suggestions
+        + range_list(0, at).count(done => is_corrected(grammar, sentence, done))
+    invariant output.is_empty() == (totals.suggestions == old totals.suggestions)
+
     if word.token.kind == :mark { continue }
     totals.words += 1
     if word.is_unknown() { totals.unknown += 1 }
@@ -30,6 +41,12 @@ pub fn suggestions(file: Str, sentence: [Word], grammar: Grammar, edit totals: T
   }
 
   output
+}
+
+spec fn is_corrected(grammar: Grammar, sentence: [Word], at: Int) -> Bool {
+  sentence.get(at) is some(word)
+    and word.token.kind == :word
+    and corrections.suggest(grammar, sentence, at) is not none
 }
 
 fn excerpt(sentence: [Word], at: Size) -> Text {
