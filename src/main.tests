@@ -91,6 +91,35 @@ test "an article's control characters don't reach the terminal" with scenarios {
   })
 }
 
+test "nor do those in its name" with scenarios {
+  with_tool(() => {
+    write_file("a\u{1b}c", "y cath")
+    expect run_command("{each("check", "readings")} cy a\u{1b}c").stdout
+      .starts_with("a\u{fffd}c:1:")
+  })
+}
+
+test "the grammar's files may type a letter in any way" with scenarios {
+  with_tool(() => {
+    typed = each("ŵ", "Ŵ", "w\u{302}")
+    write_file("cy/alphabet.txt", "h y {typed}")
+    write_file("cy/mutations.txt", "letter h\n{typed} h{typed}")
+    write_file("cy/words.txt", "w\u{302}y noun")
+    write_file("cy/rules.txt", "a: expect h on {typed}- \"{typed}y\"")
+    stdout = """
+      stdin:1:1: ŵy -> hŵy
+        [ŵy] Ŵy
+        a (rules.txt:1)
+      stdin:1:4: Ŵy -> Hŵy
+        ŵy [Ŵy]
+        a (rules.txt:1)
+
+      """
+    stderr = "2 suggestions in 2 words (0 unknown)\n"
+    expect run_command("check cy", input: "ŵy Ŵy") == CommandResult { exit_code: 1, stdout, stderr }
+  })
+}
+
 test "readings lists every word" with scenarios {
   with_tool(() => {
     stdout = """

@@ -13,6 +13,7 @@ test "a sentence ends at its mark or at a blank line" {
 
 test "an apostrophe is part of a word only between its letters" {
   expect sentences("'Mae'r gath' ‘i’r dref’") == ["' Mae'r gath ' ‘ i’r dref ’"]
+  expect sentences("ʼiʼr drefʼ") == ["ʼ iʼr dref ʼ"]
 }
 
 test "compounds, numbers and addresses stay whole" {

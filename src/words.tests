@@ -18,3 +18,13 @@ test "half a word is unknown, however its line ends" {
   expect counts("y cath{hyphen}{each("", " ")}\nod") == "y:1 cath{hyphen}:0 od:0"
   expect counts("y cath\u{ad} ddu") == "y:1 cath:1 ddu:1"
 }
+
+test "only the last apostrophe begins an ending, and a word that's listed whole isn't split" {
+  word_list = lexicon.parse("'r article\ni prep\no prep\no'r prep\no'i prep", samples.changes())
+  var found = List<Text>()
+  tokens.each_sentence("i'r o'r o'i'r", written => {
+    found += look_up(written, word_list).map(word => word.token.text)
+  })
+
+  expect found == ["i", "'r", "o'r", "o'i", "'r"]
+}
