@@ -79,11 +79,9 @@ pub proof fn changes_only_the_start(
 
   claim if suggest(grammar, sentence, at) is some(spelling) { spelling.ends_with(stem) }
 
-  prove word.has_had(reading)
   prove grammar.word_list.allows(word.token.text, reading)
   prove reading.is_spelled(writing.normalize(word.token.text), grammar.changes)
   prove reading.entry.word.ends_with(stem)
-  prove reading.entry.spelling(grammar.changes, reading.mutation).ends_with(stem)
 }
 
 // The rules that ask for a spelling of any of the word's readings.

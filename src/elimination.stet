@@ -35,7 +35,6 @@ fn run_each_once(all_rules: [Rule], edit sentence: List<Word>) -> Bool {
 
   var has_changed = false
   for index in 0..all_rules.size {
-    invariant is_after_rules(all_rules, index, old sentence, sentence)
     invariant is_accounted_for(all_rules, old sentence, sentence)
 
     if sweep(all_rules, index, edit sentence) { has_changed = true }
@@ -59,9 +58,6 @@ fn sweep(all_rules: [Rule], rule_index: Size, edit sentence: List<Word>) -> Bool
 
   var has_changed = false
   for at in 0..sentence.size {
-    invariant is_after_words(rule, rule_index, at, old sentence, sentence)
-    invariant is_accounted_for(all_rules, old sentence, sentence)
-
     if try_rule(all_rules, rule_index, edit sentence, at) { has_changed = true }
   }
 

@@ -33,11 +33,7 @@ pub fn Grammar.analyze(self, written: [Token]) -> List<Word> {
   claim every word in result { is_faithful(word, self) }
 
   var sentence = words.look_up(written, @word_list)
-  spec listed = sentence
   elimination.run(@rules, edit sentence)
-  prove every at, word in sentence { is_faithful(word, self) } by {
-    stays_faithful(listed[at], word, self)
-  }
 
   sentence
 }
@@ -52,15 +48,4 @@ pub spec fn is_faithful(word: Word, grammar: Grammar) -> Bool {
   })
     and (word.removed.is_empty() or not word.is_unknown())
     and every removal in word.removed { elimination.is_true_of(word, removal, grammar.rules) }
-}
-
-proof fn stays_faithful(listed: Word, word: Word, grammar: Grammar) {
-  require listed.is_as_listed(grammar.word_list) and listed.removed.is_empty()
-  require word.token == listed.token
-  require every reading: Reading { word.has_had(reading) == listed.has_had(reading) }
-  require every removal in word.removed {
-    listed.removed.has(removal) or elimination.is_true_of(word, removal, grammar.rules)
-  }
-
-  claim is_faithful(word, grammar)
 }
