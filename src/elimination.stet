@@ -64,8 +64,13 @@ fn sweep(all_rules: [Rule], rule_index: Size, edit sentence: List<Word>) -> Bool
   has_changed
 }
 
-// Returns whether any reading was removed.
-fn try_rule(all_rules: [Rule], rule_index: Size, edit sentence: List<Word>, at: Size) -> Bool {
+// Returns whether any reading was removed. It's inline since most tries end at once.
+inline fn try_rule(
+  all_rules: [Rule],
+  rule_index: Size,
+  edit sentence: List<Word>,
+  at: Size,
+) -> Bool {
   require rule_index < all_rules.size, at < sentence.size
   claim is_accounted_for(all_rules, old sentence, sentence)
   claim is_after_try(all_rules[rule_index], rule_index, at, old sentence, sentence)

@@ -34,7 +34,6 @@ pub fn Grammar.analyze(self, written: [Token]) -> List<Word> {
 
   var sentence = words.look_up(written, @word_list)
   elimination.run(@rules, edit sentence)
-
   sentence
 }
 
