@@ -88,15 +88,37 @@ A pattern is one or more of these, all of which must match. `a|b` is either, and
 
 ## What's proved, and what's tested
 
-These are proved for every grammar and every sentence, once its words have been looked up:
-- A word never loses its last reading, and never gains one.
-- The rules always stop, and only when none can remove anything more.
+These are proved for every grammar and sentence. The proofs begin once the files have been split
+into fields and the article into words, and they cover runs that don't crash or run out of memory.
+- A word starts with every reading that the word list and the table allow, and no others. It's only
+  split at an ending if it's unknown as a whole.
+- A word's first letter is the longest in the alphabet that it begins with. A mutation changes that
+  letter as the table says, unless the word is `fixed` or nothing would be left of it.
+- A pattern combines its parts as described above, and a condition means what the table above says.
+  With `skipping`, `may be` needs a match under some choice of the neighbors' readings, and the
+  others have to hold under every choice.
+- The rules run in the order given above. Each removes just the readings that it's against, and only
+  where its conditions hold. They always stop, and only when none can remove anything more.
+- A word never loses its last reading, and never gains one. Each that it loses is put down to a rule
+  that's against it.
 - A word gets a correction exactly when, for every remaining reading, some rule asks for that new
   spelling and no rule asks for another. An unknown word never gets one.
+- The conditions behind a correction hold whichever of the remaining readings are right.
 - A correction is the listed word, either as it is or with its first letter changed as the table says.
-- A word's first letter is the longest in the alphabet that it begins with.
-- A condition without `skipping` means what the table above says.
+- The rules that are picked to explain a correction are just those that ask for it. There's always one.
+- The count of suggestions goes up by one for each corrected word.
 
-The rest is only tested: reading the four files, splitting an article into words, looking them up,
-matching patterns, `skipping`, which readings each rule removes, and the report with its capitals
-and explanations. One test compares the results with a separate slow model, on generated rules.
+**Checked on every call:** once a suggestion has been given the writer's capitals and accents, it's
+still the spelling that the rules asked for. If not, that spelling is printed plain.
+
+**Only tested:**
+- Reading the alphabet, the table and the rules, and splitting any of the four files into fields.
+  Nothing proves that a good file is accepted.
+- Splitting an article into sentences and words, and where an ending begins.
+- Which ways of typing count as the same word, what counts as a capital, and what one part of a
+  pattern matches. The proofs take these from the code.
+- That a suggestion keeps the writer's capitals, and the rest of the word as it was typed.
+- The text of the report, which removals it shows behind a correction, and the exit code.
+
+src/model.tests compares both commands' reports with a separate slow model's, on thousands of random
+alphabets, tables, word lists, rules and articles. test/run.sh runs the built tool on large inputs.
