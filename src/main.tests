@@ -146,6 +146,13 @@ test "standard input is read, and a byte-order mark takes no column" with scenar
   })
 }
 
+test "a grammar that's saved with CR line endings keeps its rules" with scenarios {
+  with_tool(() => {
+    write_file("cy/rules.txt", "# Our rules\r" + rules_file.replace("\n", "\r"))
+    expect run_command("check cy in").stderr == "1 suggestion in 4 words (1 unknown)\n"
+  })
+}
+
 test "input that can't be used is reported" with scenarios {
   with_tool(() => {
     expect run_command("check cy x") == refusal(`"x": no such file or folder`)
@@ -230,4 +237,8 @@ test "the Welsh grammar leaves good Welsh alone" with scenarios {
 test "the Welsh grammar doesn't guess" with scenarios {
   // These could be "llaw" (hand) or "glaw" (rain), and his cat or hers.
   expect_in_welsh("Y law. Ei cath.", "")
+}
+
+test "no rule looks from a headline into its story, however the lines end" with scenarios {
+  expect_in_welsh("Croeso i{each("\r\r", "\u{2028}\u{2028}", "\u{2029}")}Caerdydd yn ennill", "")
 }
