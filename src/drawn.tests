@@ -24,9 +24,20 @@ pub data Item {
   follows_space: Bool,
 }
 
-pub data Article { text: Text = "", sentences: List<List<Item>> = [] }
+pub data Article {
+  line_end: Text,
+  text: Text = "",
+  sentences: List<List<Item>> = [],
+  line: Int = 1,  // where the next character goes
+  column: Int = 1,
+  follows_space: Bool = true,
+}
 
 pub fn pick<T: Copy>(edit rng: Rng, items: [T]) -> T { items[rng.below(items.size)] }
+
+pub fn line_end(edit rng: Rng) -> Text {
+  pick(edit rng, ["\n", "\r\n", "\r", "\u{85}", "\u{2028}"])
+}
 
 // Its words are so alike that one's mutation is often another word, or another's mutation.
 pub fn language(edit rng: Rng) -> Language {
@@ -129,20 +140,20 @@ pub fn Style.write(self, plain: Str) -> Text {
 pub fn Item.typed(self) -> Text { @style.write(@plain) }
 
 pub fn article(edit rng: Rng, language: Language) -> Article {
-  var drawn = Article {}
+  var drawn = Article { line_end: line_end(edit rng) }
   for _ in 0..1 + rng.below(3) {
     drawn.sentences.push([])
     for _ in 0..1 + rng.below(7) {
       drawn.add_word(edit rng, language)
       if rng.chance(0.1) { drawn.add(pick(edit rng, [",", ";"]), is_mark: true) }
-      drawn.text += pick(edit rng, [" ", " ", "  ", "\n"])
+      drawn.write(pick(edit rng, [" ", " ", "  ", "\n"]))
     }
 
     if rng.chance(0.25) {
-      drawn.text += "\n\n"
+      drawn.write(pick(edit rng, ["\n\n", "\n \n", "\u{2029}"]))
     } else {
       drawn.add(pick(edit rng, [".", "!", "?", "…"]), is_mark: true)
-      drawn.text += " "
+      drawn.write(" ")
     }
   }
 
@@ -171,18 +182,23 @@ fn Article.add_word(edit self, edit rng: Rng, language: Language) {
 }
 
 fn Article.add(edit self, plain: Str, style: Style = :lower, is_mark: Bool = false) {
-  before = @text.split('\n').last() else ""
-  item = Item {
-    plain,
-    style,
-    is_mark,
-    line: @text.count("\n") + 1,
-    column: before.char_count() + 1,
-    follows_space: before.is_empty() or before.ends_with(" "),
-  }
-
-  @text += item.typed()
+  item = Item { plain, style, is_mark, line: @line, column: @column, follows_space: @follows_space }
+  @write(item.typed())
   @sentences[@sentences.size - 1].push(item)
+}
+
+// Each LF stands for the article's own way of ending a line.
+fn Article.write(edit self, text: Str) {
+  @text += text.replace("\n", @line_end)
+  for char in text.chars {
+    @follows_space = char.is_space()
+    if char is '\n' | '\u{2029}' {
+      @line += 1
+      @column = 1
+    } else {
+      @column += 1
+    }
+  }
 }
 
 // One way to read a word.

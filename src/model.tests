@@ -167,7 +167,7 @@ fn Model.print(self, edit output: Output) {
 }
 
 fn real_output(language: Language, rules_file: Str, article: Article) -> Output {
-  grammar = samples.grammar_in(language, rules_file)
+  grammar = samples.grammar_in(language, rules_file, article.line_end)
   var output = Output {}
   tokens.each_sentence(article.text, written => {
     sentence = grammar.analyze(written)

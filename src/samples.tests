@@ -63,8 +63,9 @@ pub fn grammar_of(rules_file: Str) -> Grammar {
   Grammar(changes(), word_list(), rules_of(rules_file))
 }
 
-pub fn grammar_in(language: Language, rules_file: Str) -> Grammar {
-  cells = mutations.parse(language.mutations_file(), alphabet.parse(language.alphabet_file()))
-  listed = lexicon.parse(language.words_file(), cells)
-  Grammar(cells, listed, rules.parse(rules_file, cells, listed))
+pub fn grammar_in(language: Language, rules_file: Str, line_end: Str) -> Grammar {
+  letters = alphabet.parse(language.alphabet_file())
+  cells = mutations.parse(language.mutations_file().replace("\n", line_end), letters)
+  listed = lexicon.parse(language.words_file().replace("\n", line_end), cells)
+  Grammar(cells, listed, rules.parse(rules_file.replace("\n", line_end), cells, listed))
 }
