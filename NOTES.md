@@ -19,7 +19,9 @@
 
 ## Other rules that a user would notice
 - No rule looks past `.`, `!`, `?`, `…` or a blank line. A single line break is just a space, so a
-  headline needs a blank line after it. A line ends with LF or CR LF.
+  headline needs a blank line after it.
+- In every file, a line ends with LF, CR LF, CR, U+0085, U+2028 or U+2029. That last one ends a
+  paragraph, as a blank line does. A form feed or a vertical tab is just a space.
 - Case is ignored, but a word that's listed with a capital is only found where it has one.
 - Accents matter, but not how they were typed. Nor do curly apostrophes or soft hyphens.
 - A suggestion keeps the writer's capitals, and all after the listed word's first letter as it was

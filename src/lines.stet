@@ -1,5 +1,6 @@
 // What the editors' files have in common: lines of fields, comments, and mistakes to report.
 import unicode
+import ./writing
 
 // Something that an editor has to mend in one of the files.
 pub data Mistake { line: Int, message: Text }
@@ -29,7 +30,7 @@ fn is_alphanumeric(text: Str) -> Bool {
 // Splits each line at its spaces. A field that begins with # starts a comment.
 pub fn split(source: Str) -> List<Line> {
   var found = List<Line>()
-  for index, text in source.lines() {
+  for index, text in writing.split_lines(source) {
     var fields = unicode.words(text)
     if fields.find_where(field => field.starts_with("#")) is some(at) { fields.truncate(at) }
     if not fields.is_empty() { found.push(Line { number: index + 1, fields }) }

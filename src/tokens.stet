@@ -12,21 +12,24 @@ pub data Token {
 
 pub type Kind = word | mark
 
-// A sentence ends at its closing mark or at a blank line, but not at a single line break, since
-// paragraphs may be wrapped.
+// A sentence ends at its closing mark, a blank line or a paragraph separator, but not at a single
+// line break, since paragraphs may be wrapped.
 pub fn each_sentence<E>(article: Str, handle: fn([Token]) fails E) {
-  var sentence = List<Token>()
-  for index, text in article.lines() {
-    found = split_line(text, index + 1)
-    if found.is_empty() { finish(edit sentence, handle) }
-    for token in take found {
-      is_last = token.text is "." | "!" | "?" | "…"
-      sentence.push(token)
-      if is_last { finish(edit sentence, handle) }
+  var sentence = List<Token>(), line = 0
+  for paragraph in article.split_text(writing.paragraph_separator) {
+    for text in writing.split_lines(paragraph) {
+      line += 1
+      found = split_line(text, line)
+      if found.is_empty() { finish(edit sentence, handle) }
+      for token in take found {
+        is_last = token.text is "." | "!" | "?" | "…"
+        sentence.push(token)
+        if is_last { finish(edit sentence, handle) }
+      }
     }
-  }
 
-  finish(edit sentence, handle)
+    finish(edit sentence, handle)
+  }
 }
 
 fn finish<E>(edit sentence: List<Token>, handle: fn([Token]) fails E) {

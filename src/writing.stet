@@ -1,4 +1,4 @@
-// The different ways in which people type the same word.
+// The different ways in which people type the same thing.
 import unicode
 
 pub const soft_hyphen: Char = '\u{ad}'
@@ -6,6 +6,17 @@ pub const soft_hyphen: Char = '\u{ad}'
 pub fn is_apostrophe(char: Char) -> Bool { char is '\'' | '’' | '‘' | 'ʼ' }
 
 pub fn is_hyphen(char: Char) -> Bool { char is '-' | '\u{2010}' | '\u{2011}' }
+
+pub const paragraph_separator = "\u{2029}"
+
+// Splits a text at every kind of line ending. What follows the last is a line, even if it's empty.
+pub fn split_lines(text: Str) -> List<Str> {
+  from text
+
+  text.split_text("\r\n").flat_map(part => unicode.split_where(part, ends_line))
+}
+
+fn ends_line(char: Char) -> Bool { char is '\n' | '\r' | '\u{85}' | '\u{2028}' | '\u{2029}' }
 
 // The spelling by which words are compared: lower case, with one kind of apostrophe, hyphen and
 // accent, and nothing invisible, such as a typesetter's soft hyphen.
