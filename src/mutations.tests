@@ -53,3 +53,9 @@ test "mistakes in the table are explained" {
   expect mistake_in("letter soft\ng -")
     == "2: '-' isn't in the alphabet; write . for no change, or (drop) to drop the letter"
 }
+
+test "a cell that only looks empty is a mistake" {
+  cell = each("\u{200b}", "\u{feff}\u{2060}")
+  expect mistake_in("letter soft nasal\nd dd {cell}")
+    == "2: a cell has only invisible characters; write . for no change, or (drop) to drop the letter"
+}
