@@ -57,6 +57,17 @@ fn parse_heading(heading: Line) -> List<Text> {
 }
 
 fn parse_cells(row: Line, names: [Text], alphabet: Alphabet) -> Map<Text, Text> {
+  // A letter is only dropped where the editors wrote that it is.
+  claim if succeeds {
+    every mutation, replacement in result {
+      if replacement.is_empty() {
+        any column in 0..names.size {
+          names[column] == mutation and row.fields[column + 1] == dropped_cell
+        }
+      }
+    }
+  }
+
   cells = row.fields[1..]
   if cells.size != names.size {
     fail row.mistake("expected a cell for each of: {names.join(", ")}")
