@@ -8,6 +8,7 @@ pub const radical = "radical"
 
 const unchanged_cell = "."
 const dropped_cell = "(drop)"
+const cell_advice = "write {unchanged_cell} for no change, or {dropped_cell} to drop the letter"
 
 pub type Table {
   pub readonly alphabet: Alphabet,
@@ -77,11 +78,12 @@ fn parse_cells(row: Line, names: [Text], alphabet: Alphabet) -> Map<Text, Text> 
   for column, cell in cells {
     if cell == unchanged_cell { continue }
     replacement = if cell == dropped_cell { "" } else { writing.normalize(cell) }
+    if replacement.is_empty() and cell != dropped_cell {
+      fail row.mistake("a cell has only invisible characters; {cell_advice}")
+    }
+
     if not alphabet.can_spell(replacement) {
-      fail row.mistake(
-        "'{cell}' isn't in the alphabet; write {unchanged_cell} for no change, "
-          + "or {dropped_cell} to drop the letter"
-      )
+      fail row.mistake("'{cell}' isn't in the alphabet; {cell_advice}")
     }
 
     by_mutation[names[column]] = replacement
