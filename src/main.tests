@@ -242,3 +242,9 @@ test "the Welsh grammar doesn't guess" with scenarios {
 test "no rule looks from a headline into its story, however the lines end" with scenarios {
   expect_in_welsh("Croeso i{each("\r\r", "\u{2028}\u{2028}", "\u{2029}")}Caerdydd yn ennill", "")
 }
+
+test "the second half of a broken word isn't taken for a word" with scenarios {
+  // "Gwely" (bed) doesn't end in the article, nor "rhoddi" (to give) in a preposition.
+  line_break = each("-\n", "\u{ad}\n", "- \r\n  ")
+  expect_in_welsh("Dyma wel{line_break}y mam. Mae'n rhodd{line_break}i Cymru ar y map.", "")
+}
