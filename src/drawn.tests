@@ -65,7 +65,7 @@ fn entries(edit rng: Rng) -> List<Entry> {
   var found = List<Entry>()
   for _ in 0..2 + rng.below(4) {
     start = pick(edit rng, ["c", "ch", "g", "ng", "l", "ll", "d", "dd", "ŵ", "k"])
-    word = start + pick(edit rng, ["an", "an", "lan", ""])
+    word = start + pick(edit rng, ["an", "an", "lan", "an-lan", ""])
     for _ in 0..1 + rng.below(3) {
       found.push(Entry { word, tags: tags(edit rng), is_name: rng.chance(0.1) })
     }
@@ -145,14 +145,17 @@ pub fn article(edit rng: Rng, language: Language) -> Article {
     drawn.sentences.push([])
     for _ in 0..1 + rng.below(7) {
       drawn.add_word(edit rng, language)
-      if rng.chance(0.1) { drawn.add(pick(edit rng, [",", ";"]), is_mark: true) }
+      if rng.chance(0.1) {
+        drawn.add(edit rng, pick(edit rng, [",", ";"]), is_mark: true)
+      }
+
       drawn.write(pick(edit rng, [" ", " ", "  ", "\n"]))
     }
 
     if rng.chance(0.25) {
       drawn.write(pick(edit rng, ["\n\n", "\n \n", "\u{2029}"]))
     } else {
-      drawn.add(pick(edit rng, [".", "!", "?", "…"]), is_mark: true)
+      drawn.add(edit rng, pick(edit rng, [".", "!", "?", "…"]), is_mark: true)
       drawn.write(" ")
     }
   }
@@ -164,7 +167,7 @@ fn Article.add_word(edit self, edit rng: Rng, language: Language) {
   listed = pick(edit rng, language.entries.filter(entry => entry.word != "'r")).word
   mutation = pick(edit rng, language.mutations)
   plain: Text = match rng.below(12) {
-    0 => "xyz"
+    0 => pick<Text>(edit rng, ["xyz", "xyz-{listed}", "{listed}-{listed}"])
     1..=5 => listed
     else => language.mutated(listed, mutation)
   }
@@ -172,20 +175,41 @@ fn Article.add_word(edit self, edit rng: Rng, language: Language) {
   var style = pick(edit rng, [Style.lower, :lower, :capital, :headline])
   if style == :headline and plain.char_count() == 1 { style = :capital }
   if not rng.chance(0.15) {
-    @add(plain, style)
+    @add(edit rng, plain, style)
   } else if language.entries.any(entry => entry.word == "'r") {
-    @add(plain, style)
-    @add("'r")
+    @add(edit rng, plain, style)
+    @add(edit rng, "'r")
   } else {
-    @add(plain + "'r", style)
+    @add(edit rng, plain + "'r", style)
   }
 }
 
-fn Article.add(edit self, plain: Str, style: Style = :lower, is_mark: Bool = false) {
+fn Article.add(edit self, edit rng: Rng, plain: Str, style: Style = :lower, is_mark: Bool = false) {
   item = Item { plain, style, is_mark, line: @line, column: @column, follows_space: @follows_space }
-  @write(item.typed())
+  @write(wrapped(edit rng, item.typed()))
   @sentences[@sentences.size - 1].push(item)
 }
+
+// A word may be broken after a hyphen, or between two letters with a soft one.
+fn wrapped(edit rng: Rng, typed: Str) -> Text {
+  var text = "", previous: Char = ' '
+  for char in typed.chars {
+    line_break = pick(edit rng, ["\n", " \n", "\n  "])
+    if previous == '-' {
+      if rng.chance(0.5) { text += line_break }
+    } else if unicode.is_letter(previous) and unicode.is_letter(char) and rng.chance(0.1) {
+      text += "\u{ad}{line_break}"
+    }
+
+    text.push_char(char)
+    previous = char
+  }
+
+  text
+}
+
+// A report quotes a word with any soft hyphens that it has, which the model doesn't keep.
+pub fn visible(text: Str) -> Text { text.replace("\u{ad}", "") }
 
 // Each LF stands for the article's own way of ending a line.
 fn Article.write(edit self, text: Str) {

@@ -15,7 +15,8 @@ test "in any language, an article's words are found with all their readings" (se
   tokens.each_sentence(article.text, written => {
     found.push(grammar.analyze(written).map(word => {
       token = word.token
-      (copy token.text, token.line, token.column, word.readings.map(reading => reading.describe()))
+      readings = word.readings.map(reading => reading.describe())
+      (drawn.visible(token.text), token.line, token.column, readings)
     }))
   })
 

@@ -171,8 +171,8 @@ fn real_output(language: Language, rules_file: Str, article: Article) -> Output 
   var output = Output {}
   tokens.each_sentence(article.text, written => {
     sentence = grammar.analyze(written)
-    output.readings += report.readings("in", sentence, grammar.rules)
-    output.check += report.suggestions("in", sentence, grammar, edit output.totals)
+    output.readings += drawn.visible(report.readings("in", sentence, grammar.rules))
+    output.check += drawn.visible(report.suggestions("in", sentence, grammar, edit output.totals))
   })
 
   output
