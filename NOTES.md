@@ -26,8 +26,10 @@
 - Accents matter, but not how they were typed. Nor do curly apostrophes or soft hyphens.
 - A suggestion keeps the writer's capitals, and all after the listed word's first letter as it was
   typed. If a capital would make it another word, as `SS` for `ß`, it's printed in lower case.
-- Letters that are joined by `-`, `.`, `@`, `/` or `_` are one word, so addresses are left alone. A
-  word that's broken over two lines is read as two, and the first keeps its hyphen, even a soft one.
+- Letters that are joined by `-`, `.`, `@`, `/` or `_` are one word, so addresses are left alone.
+- A word that ends its line with a hyphen goes on in the word that starts the next. The hyphen stays
+  unless it's a soft one, so `pêl-` and `droed` make `pêl-droed`, and `cath-` and `od` are unknown.
+  If no word starts the next line, the first half is unknown.
 - A word with an apostrophe is only split if it's unknown as a whole and its ending is listed.
 - If `skipping` meets a word that only may match, `is` and `cannot be` have to hold whether or not
   it's skipped, and `may be` one way or the other. An unknown word is never skipped.

@@ -54,6 +54,13 @@ test "a rule that settled a neighbor is named too" with scenarios {
   })
 }
 
+test "a reason is given once, even if one of its words is broken" with scenarios {
+  with_tool(() => {
+    write_file("cy/rules.txt", "a: keep adj\nb: expect soft on adj\nif -1 is adj")
+    expect run_command("check cy", input: "glas gl\u{ad}\nas").stdout.count("as is not") == 1
+  })
+}
+
 test "a suggestion changes nothing after the first letter" with scenarios {
   with_tool(() => {
     write_file("cy/words.txt", samples.words_file + "\nCDau noun fem")

@@ -4,6 +4,7 @@ import ./corrections
 import ./grammar { Grammar }
 import ./rules { Rule }
 import ./words { Removal, Word }
+import ./writing
 
 const excerpt_reach = 4  // how many words and marks are quoted on each side
 
@@ -69,8 +70,9 @@ fn explain(grammar: Grammar, sentence: [Word], at: Size) -> Set<Text> {
     .flat_map(condition => copy condition.words_seen(sentence, at))
   var reasons = Set.of(asking.map(cite))
   for word in [sentence[at]] + neighbors {
+    name = writing.without_invisibles(word.token.text)  // so that no two lines look the same
     for removal in word.removed {
-      reasons.add("{word.token.text} is {describe_removal(removal, grammar.rules)}")
+      reasons.add("{name} is {describe_removal(removal, grammar.rules)}")
     }
   }
 

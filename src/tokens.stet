@@ -8,7 +8,11 @@ pub data Token {
   line: Int,
   column: Int,  // in characters, from 1
   follows_space: Bool,
+  wraps: List<Wrap> = [],  // if the word is broken over lines
 }
+
+// Where a broken word goes on: at which byte of its text, and where in the article.
+pub data Wrap { at: Size, line: Int, column: Int }
 
 pub type Kind = word | mark
 
@@ -19,8 +23,9 @@ pub fn each_sentence<E>(article: Str, handle: fn([Token]) fails E) {
   for paragraph in article.split_text(writing.paragraph_separator) {
     for text in writing.split_lines(paragraph) {
       line += 1
-      found = split_line(text, line)
+      var found = split_line(text, line)
       if found.is_empty() { finish(edit sentence, handle) }
+      join_broken_word(edit sentence, edit found)
       for token in take found {
         is_last = token.text is "." | "!" | "?" | "…"
         sentence.push(token)
@@ -37,6 +42,20 @@ fn finish<E>(edit sentence: List<Token>, handle: fn([Token]) fails E) {
   sentence.clear()
 }
 
+// If the sentence so far ends in half a word, moves the next line's first word onto it.
+fn join_broken_word(edit sentence: List<Token>, edit next_line: List<Token>) {
+  edit half = sentence.last() else return
+  if not (half.is_half_a_word() and next_line.first()?.kind == :word) { return }
+
+  rest = next_line.remove(0)
+  half.wraps.push(Wrap { at: half.text.size, line: rest.line, column: rest.column })
+  half.text += rest.text
+}
+
+fn Token.is_half_a_word(self) -> Bool {
+  @kind == :word and not unicode.split_suffix_where(@text, is_line_hyphen).1.is_empty()
+}
+
 // Whether an article could have this text as one of its words.
 pub fn is_one_word(text: Str) -> Bool { split_line(text, 1) is [only] and only.kind == :word }
 
@@ -44,9 +63,19 @@ pub fn is_one_word(text: Str) -> Bool { split_line(text, 1) is [only] and only.k
 pub fn Token.split_at(self, at: Size) -> (Token, Token) {
   claim result.0.text.bytes + result.1.text.bytes == @text.bytes
 
-  head = @text[..at]
-  column = @column + head.char_count()
-  (Token { ..self, text: head }, Token { ..self, text: @text[at..], column, follows_space: false })
+  before = @wraps.filter(wrap => wrap.at <= at)
+  after = @wraps.filter(wrap => wrap.at > at).map(wrap => Wrap { ..wrap, at: wrap.at - at })
+  cut = before.last() else Wrap { at: 0, line: @line, column: @column }
+  ending = Token {
+    text: @text[at..],
+    kind: @kind,
+    line: cut.line,
+    column: cut.column + @text[cut.at..at].char_count(),
+    follows_space: false,
+    wraps: after,
+  }
+
+  (Token { ..self, text: @text[..at], wraps: before }, ending)
 }
 
 fn split_line(source: Str, line: Int) -> List<Token> {
@@ -76,7 +105,7 @@ fn word_end(chars: [Char], start: Int) -> Int {
     goes_on = match chars.get(at + 1) {
       some(next) => is_joiner(chars[at]) and is_word_char(next)
       // Half a word keeps its hyphen, so that the "cath-" of "cathod" isn't taken for "cath".
-      none => writing.is_hyphen(chars[at]) or chars[at] == writing.soft_hyphen
+      none => is_line_hyphen(chars[at])
     }
 
     if not goes_on { return at }
@@ -84,6 +113,8 @@ fn word_end(chars: [Char], start: Int) -> Int {
 
   chars.size
 }
+
+fn is_line_hyphen(char: Char) -> Bool { writing.is_hyphen(char) or char == writing.soft_hyphen }
 
 fn is_word_char(char: Char) -> Bool {
   if writing.is_apostrophe(char) { return false }  // Unicode counts one of them as a letter.

@@ -22,9 +22,10 @@ test "compounds, numbers and addresses stay whole" {
   expect is_one_word(word)
 }
 
-test "a word that's broken over two lines keeps its hyphen" {
-  expect sentences("y cath-\nod -\nci") == ["y cath- od - ci"]
-  expect sentences("y cath- \t\r\nod") == ["y cath- od"]
+test "a word that's broken over two lines is one word, and keeps its hyphen" {
+  expect sentences("y cath-\nod -\nci") == ["y cath-od - ci"]
+  expect sentences("y cath- \t\r\nod") == ["y cath-od"]
+  expect sentences("cath-\n(od) cath-\n\nod") == ["cath- ( od ) cath-", "od"]
 }
 
 test "marks and phrases aren't words" {

@@ -13,9 +13,11 @@ test "a word with any other apostrophe is unknown as a whole" {
   expect counts("cath's i'rallt") == "cath's:0 i'rallt:0"
 }
 
-test "half a word is unknown, however its line ends" {
+test "half a word isn't looked up, however its line ends" {
   hyphen = each("-", "\u{2010}", "\u{ad}")
-  expect counts("y cath{hyphen}{each("", " ")}\nod") == "y:1 cath{hyphen}:0 od:0"
+  space = each("", " ")
+  expect counts("y cath{hyphen}{space}\nod") == "y:1 cath{hyphen}od:0"
+  expect counts("y cath{hyphen}{space}\n\nod") == "y:1 cath{hyphen}:0 od:0"
   expect counts("y cath\u{ad} ddu") == "y:1 cath:1 ddu:1"
 }
 

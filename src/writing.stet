@@ -40,6 +40,10 @@ pub fn normalize(written: Str) -> Text {
   unicode.nfc(plain)
 }
 
+pub fn without_invisibles(written: Str) -> Text {
+  unicode.split_where(written, unicode.is_default_ignorable).join("")
+}
+
 pub fn has_capital(written: Str) -> Bool { written.char_list().any(char => unicode.is_upper(char)) }
 
 // Puts a normalized spelling in the writer's style. The stem is the normalized end that both share.

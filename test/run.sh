@@ -45,6 +45,11 @@ expect_text err '40,000 suggestions in 300,000 words (10,000 unknown)'
 awk 'BEGIN { for (i = 0; i < 1000000; i++) printf "a\047" }' > apostrophes
 expect_exit 0 timeout 30 "$PROGRAM" check "$project/welsh" apostrophes
 
+# So would going back over a word for each line that it's broken on.
+awk 'BEGIN { for (i = 0; i < 1000000; i++) print "a-" }' > broken
+expect_exit 0 timeout 30 "$PROGRAM" check "$project/welsh" broken
+expect_text err '0 suggestions in 1 word (1 unknown)'
+
 # So would trying each of these invisible characters as the end of a word's first letter.
 awk 'BEGIN { printf "y n"; for (i = 0; i < 500000; i++) printf "\315\217"; print "ghath" }' > hidden
 expect_exit 1 timeout 30 "$PROGRAM" check "$project/welsh" hidden
