@@ -21,6 +21,10 @@ test "a line that's repeated counts once" {
   expect readings_of("gi", "ci noun\nci noun") == [`"ci" noun soft`]
 }
 
+test "a soft hyphen at the end of a listed word doesn't hide it" {
+  expect readings_of("gi", "ci\u{ad} noun") == [`"ci" noun soft`]
+}
+
 test "a word is never mutated to nothing" { expect readings_of("", "g noun").is_empty() }
 
 fn mistake_in(source: Str) -> Text {

@@ -91,6 +91,12 @@ test "each article is checked by itself" with scenarios {
   })
 }
 
+test "an invisible character doesn't hide a space from the excerpt" with scenarios {
+  with_tool(() => {
+    expect run_command("check cy", input: "y \u{200b}cath").stdout.lines()[1] == "  y [cath]"
+  })
+}
+
 test "an article's control characters don't reach the terminal" with scenarios {
   with_tool(() => {
     expect run_command("check cy", input: "y cath \u{1b}c").stdout.lines()[1]
@@ -254,4 +260,10 @@ test "the second half of a broken word isn't taken for a word" with scenarios {
   // "Gwely" (bed) doesn't end in the article, nor "rhoddi" (to give) in a preposition.
   line_break = each("-\n", "\u{ad}\n", "- \r\n  ")
   expect_in_welsh("Dyma wel{line_break}y mam. Mae'n rhodd{line_break}i Cymru ar y map.", "")
+}
+
+test "invisible characters don't cut a word in two" with scenarios {
+  word = each("cath\u{ad}\u{200b}od", "cath-\u{ad}fach", "cath-\u{200b}\nod", "cath\u{ad}-\nod")
+  expect_in_welsh("i'r {word}", "")
+  expect_in_welsh("Mae\u{ad}'r cân", "cân -> gân")
 }
