@@ -149,14 +149,14 @@ pub fn article(edit rng: Rng, language: Language) -> Article {
         drawn.add(edit rng, pick(edit rng, [",", ";"]), is_mark: true)
       }
 
-      drawn.write(pick(edit rng, [" ", " ", "  ", "\n"]))
+      drawn.write(edit rng, pick(edit rng, [" ", " ", "  ", "\n"]))
     }
 
     if rng.chance(0.25) {
-      drawn.write(pick(edit rng, ["\n\n", "\n \n", "\u{2029}"]))
+      drawn.write(edit rng, pick(edit rng, ["\n\n", "\n \n", "\u{2029}"]))
     } else {
       drawn.add(edit rng, pick(edit rng, [".", "!", "?", "…"]), is_mark: true)
-      drawn.write(" ")
+      drawn.write(edit rng, " ")
     }
   }
 
@@ -186,7 +186,7 @@ fn Article.add_word(edit self, edit rng: Rng, language: Language) {
 
 fn Article.add(edit self, edit rng: Rng, plain: Str, style: Style = :lower, is_mark: Bool = false) {
   item = Item { plain, style, is_mark, line: @line, column: @column, follows_space: @follows_space }
-  @write(wrapped(edit rng, item.typed()))
+  @write(edit rng, wrapped(edit rng, item.typed()))
   @sentences[@sentences.size - 1].push(item)
 }
 
@@ -208,18 +208,40 @@ fn wrapped(edit rng: Rng, typed: Str) -> Text {
   text
 }
 
-// A report quotes a word with any soft hyphens that it has, which the model doesn't keep.
-pub fn visible(text: Str) -> Text { text.replace("\u{ad}", "") }
+// A soft hyphen, three characters that have no width, and a mark and a letter that don't show.
+pub const invisibles: List<Text> = [
+  "\u{ad}",
+  "\u{200b}",
+  "\u{2060}",
+  "\u{feff}",
+  "\u{34f}",
+  "\u{3164}",
+]
 
-// Each LF stands for the article's own way of ending a line.
-fn Article.write(edit self, text: Str) {
-  @text += text.replace("\n", @line_end)
-  for char in text.chars {
+// A report quotes a word with any invisible characters that it has, which the model doesn't keep.
+pub fn visible(text: Str) -> Text {
+  var shown: Text = text
+  for hidden in invisibles { shown = shown.replace(hidden, "") }
+  shown
+}
+
+// Each LF stands for the article's own way of ending a line. Invisible characters go anywhere, but
+// for a soft hyphen after a word, which could mean that it's broken.
+fn Article.write(edit self, edit rng: Rng, text: Str) {
+  for at, char in text.char_list() {
+    @text += if char == '\n' { @line_end } else { "{char}" }
     @follows_space = char.is_space()
     if char is '\n' | '\u{2029}' {
       @line += 1
       @column = 1
     } else {
+      @column += 1
+    }
+
+    while rng.chance(0.1) {
+      hidden = pick(edit rng, invisibles)
+      if hidden == "\u{ad}" and at == text.char_count() - 1 and not char.is_space() { continue }
+      @text += hidden
       @column += 1
     }
   }

@@ -1,3 +1,5 @@
+import ./drawn
+
 test "a word is the same however it's typed" {
   expect normalize(each("tŷ", "TŶ", "Ty\u{302}")) == "tŷ"
   expect normalize(each("i'r", "I’r", "i‘r", "iʼr")) == "i'r"
@@ -68,6 +70,14 @@ table Piece   | typed: Str  | plain: Str {
   apostrophe  | "’r"        | "'r"
   hyphen      | "\u{2011}B" | "-b"
   soft_hyphen | "\u{ad}a"   | "a"
+}
+
+test "invisible characters never make another word" (before: List<Piece>, after: List<Piece>) {
+  start = before.map(piece => piece.typed).join("")
+  end = after.map(piece => piece.typed).join("")
+  for hidden in drawn.invisibles {
+    expect normalize(start + hidden + end) == (before + after).map(piece => piece.plain).join("")
+  }
 }
 
 test "any stem is kept as it was typed" (from: Start, to: Start, pieces: List<Piece>) {
