@@ -23,7 +23,8 @@
 - In every file, a line ends with LF, CR LF, CR, U+0085, U+2028 or U+2029. That last one ends a
   paragraph, as a blank line does. A form feed or a vertical tab is just a space.
 - Case is ignored, but a word that's listed with a capital is only found where it has one.
-- Accents matter, but not how they were typed. Nor do curly apostrophes or soft hyphens.
+- Accents matter, but not how they were typed. Nor do curly apostrophes, or invisible characters such
+  as a soft hyphen inside a line.
 - A suggestion keeps the writer's capitals, and all after the listed word's first letter as it was
   typed. If a capital would make it another word, as `SS` for `ß`, it's printed in lower case.
 - Letters that are joined by `-`, `.`, `@`, `/` or `_` are one word, so addresses are left alone.

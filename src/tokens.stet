@@ -38,6 +38,11 @@ pub fn each_sentence<E>(article: Str, handle: fn([Token]) fails E) {
 }
 
 fn finish<E>(edit sentence: List<Token>, handle: fn([Token]) fails E) {
+  // Half a word that wasn't joined shows its soft hyphen, so that it isn't taken for a whole one.
+  for edit token in sentence {
+    if token.text.strip_suffix(writing.soft_hyphen) is some(half) { token.text = "{half}-" }
+  }
+
   if not sentence.is_empty() { handle(sentence) }
   sentence.clear()
 }
@@ -53,7 +58,8 @@ fn join_broken_word(edit sentence: List<Token>, edit next_line: List<Token>) {
 }
 
 fn Token.is_half_a_word(self) -> Bool {
-  @kind == :word and not unicode.split_suffix_where(@text, is_line_hyphen).1.is_empty()
+  has_hyphen = not unicode.split_suffix_where(@text, writing.is_hyphen).1.is_empty()
+  @kind == :word and (has_hyphen or @text.ends_with(writing.soft_hyphen))
 }
 
 // Whether an article could have this text as one of its words.
@@ -78,11 +84,21 @@ pub fn Token.split_at(self, at: Size) -> (Token, Token) {
   (Token { ..self, text: @text[..at], wraps: before }, ending)
 }
 
+// Only the characters that show decide where a token ends. Its text keeps the others inside it.
 fn split_line(source: Str, line: Int) -> List<Token> {
-  chars = unicode.split_suffix_where(source, char => char.is_space()).0.char_list()
+  (written, margin) =
+    unicode.split_suffix_where(source, char => char.is_space() or writing.is_invisible(char))
+  typed = written.char_list()
+  var places = List<Size>()
+  for place, char in typed {
+    if not writing.is_invisible(char) { places.push(place) }
+  }
+
+  chars = places.map(place => typed[place])
+
   var found = List<Token>(), at = 0
   while at < chars.size {
-    if chars[at].is_space() or unicode.is_default_ignorable(chars[at]) {
+    if chars[at].is_space() {
       at += 1
       continue
     }
@@ -90,13 +106,22 @@ fn split_line(source: Str, line: Int) -> List<Token> {
     kind: Kind = if is_word_char(chars[at]) { :word } else { :mark }
     end = if kind == :word { word_end(chars, at) } else { at + 1 }
     var text = ""
-    for char in chars[at..end] { text.push_char(char) }
+    for char in typed[places[at]..places[end - 1] + 1] { text.push_char(char) }
+    if end == chars.size and is_word_char(chars[end - 1]) and has_soft_break(margin) {
+      text += writing.soft_hyphen
+    }
+
     follows_space = at == 0 or chars[at - 1].is_space()
-    found.push(Token { text, kind, line, column: at + 1, follows_space })
+    found.push(Token { text, kind, line, column: places[at] + 1, follows_space })
     at = end
   }
 
   found
+}
+
+// Whether a soft hyphen comes before any space, in what follows a line's last word.
+fn has_soft_break(margin: Str) -> Bool {
+  unicode.split_prefix_where(margin, writing.is_invisible).0.contains(writing.soft_hyphen)
 }
 
 fn word_end(chars: [Char], start: Int) -> Int {
@@ -105,7 +130,7 @@ fn word_end(chars: [Char], start: Int) -> Int {
     goes_on = match chars.get(at + 1) {
       some(next) => is_joiner(chars[at]) and is_word_char(next)
       // Half a word keeps its hyphen, so that the "cath-" of "cathod" isn't taken for "cath".
-      none => is_line_hyphen(chars[at])
+      none => writing.is_hyphen(chars[at])
     }
 
     if not goes_on { return at }
@@ -113,8 +138,6 @@ fn word_end(chars: [Char], start: Int) -> Int {
 
   chars.size
 }
-
-fn is_line_hyphen(char: Char) -> Bool { writing.is_hyphen(char) or char == writing.soft_hyphen }
 
 fn is_word_char(char: Char) -> Bool {
   if writing.is_apostrophe(char) { return false }  // Unicode counts one of them as a letter.
@@ -125,8 +148,5 @@ fn is_word_char(char: Char) -> Bool {
 fn is_address_mark(char: Char) -> Bool { char is '.' | '@' | '/' | '_' }
 
 fn is_joiner(char: Char) -> Bool {
-  writing.is_apostrophe(char)
-    or writing.is_hyphen(char)
-    or is_address_mark(char)
-    or unicode.is_default_ignorable(char)
+  writing.is_apostrophe(char) or writing.is_hyphen(char) or is_address_mark(char)
 }

@@ -17,7 +17,10 @@ test "half a word isn't looked up, however its line ends" {
   hyphen = each("-", "\u{2010}", "\u{ad}")
   space = each("", " ")
   expect counts("y cath{hyphen}{space}\nod") == "y:1 cath{hyphen}od:0"
-  expect counts("y cath{hyphen}{space}\n\nod") == "y:1 cath{hyphen}:0 od:0"
+  shown = hyphen.replace("\u{ad}", "-")
+  expect counts("y cath{hyphen}{space}\n\nod") == "y:1 cath{shown}:0 od:0"
+  expect counts("y cath{hyphen}{space}\n(") == "y:1 cath{shown}:0 (:1"
+  expect counts("y cath \u{ad}\nddu") == "y:1 cath:1 ddu:1"
   expect counts("y cath\u{ad} ddu") == "y:1 cath:1 ddu:1"
 }
 

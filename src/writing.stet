@@ -1,13 +1,14 @@
 // The different ways in which people type the same thing.
 import unicode
 
-pub const soft_hyphen: Char = '\u{ad}'
+pub const soft_hyphen = "\u{ad}"
+pub const paragraph_separator = "\u{2029}"
 
 pub fn is_apostrophe(char: Char) -> Bool { char is '\'' | '’' | '‘' | 'ʼ' }
 
 pub fn is_hyphen(char: Char) -> Bool { char is '-' | '\u{2010}' | '\u{2011}' }
 
-pub const paragraph_separator = "\u{2029}"
+pub fn is_invisible(char: Char) -> Bool { unicode.is_default_ignorable(char) }
 
 // Splits a text at every kind of line ending. What follows the last is a line, even if it's empty.
 pub fn split_lines(text: Str) -> List<Str> {
@@ -29,19 +30,16 @@ pub fn normalize(written: Str) -> Text {
       plain.push('\'')
     } else if is_hyphen(char) {
       plain.push('-')
-    } else if not unicode.is_default_ignorable(char) {
+    } else if not is_invisible(char) {
       plain.push_char(unicode.lower_char(char))
     }
   }
-
-  // A soft hyphen does show at the end of a line, where it marks half a word.
-  if written.ends_with("{soft_hyphen}") { plain.push('-') }
 
   unicode.nfc(plain)
 }
 
 pub fn without_invisibles(written: Str) -> Text {
-  unicode.split_where(written, unicode.is_default_ignorable).join("")
+  unicode.split_where(written, is_invisible).join("")
 }
 
 pub fn has_capital(written: Str) -> Bool { written.char_list().any(char => unicode.is_upper(char)) }
@@ -79,7 +77,7 @@ fn cut_at_stem(written: Str, stem: Str) -> (Str, Str) {
   var is_new_cut = true
   for (at, char) in unicode.char_indices(written) {
     if is_new_cut and normalize(written[at..]) == stem { return (written[..at], written[at..]) }
-    is_new_cut = not unicode.is_default_ignorable(char)
+    is_new_cut = not is_invisible(char)
   }
 
   (written, "")
