@@ -267,3 +267,8 @@ test "invisible characters don't cut a word in two" with scenarios {
   expect_in_welsh("i'r {word}", "")
   expect_in_welsh("Mae\u{ad}'r cân", "cân -> gân")
 }
+
+test "no part of an address is corrected, or taken for a neighbor" with scenarios {
+  expect_in_welsh("Anfonwch at {each("mam+clwb@post.cymru", "mam_@post.cymru")}", "")
+  expect_in_welsh("Mae https://papur.cymru/?iaith=y cath", "")
+}
