@@ -60,3 +60,29 @@ test "nothing is lost, and each token is where it says it is" (pieces: List<Piec
 
   expect seen == article.replace(" ", "").replace("\n", "")
 }
+
+const address_marks = "-._~:/?#[]@!$&'()*+,;=%"
+
+// Some of the marks that an address may have, and then letters.
+data Part { marks: List<u8> }
+
+fn typed(parts: [Part]) -> Text {
+  var text = "mam"
+  for part in parts {
+    for mark in part.marks { text.push(address_marks[Int(mark) % address_marks.size]) }
+    text += "tŷ"
+  }
+
+  text
+}
+
+test "any address is one word, without the marks around it" (
+  before: List<Part>,
+  after: List<Part>,
+) {
+  for middle in ["@", "://", ".cymru/"] {
+    address = typed(before) + middle + typed(after)
+    expect sentences("at ({address}), y—{address}—ci. Un,dau")
+      == ["at ( {address} ) , y — {address} — ci .", "Un , dau"]
+  }
+}
