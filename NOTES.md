@@ -27,7 +27,8 @@
   as a soft hyphen inside a line.
 - A suggestion keeps the writer's capitals, and all after the listed word's first letter as it was
   typed. If a capital would make it another word, as `SS` for `ß`, it's printed in lower case.
-- Letters that are joined by `-`, `.`, `@`, `/` or `_` are one word, so addresses are left alone.
+- Letters that are joined by one `-`, `.` or `_` are one word. So are letters that are joined by any
+  ASCII marks, if `@` or `/` is among those, so addresses are left alone.
 - A word that ends its line with a hyphen goes on in the word that starts the next. The hyphen stays
   unless it's a soft one, so `pêl-` and `droed` make `pêl-droed`, and `cath-` and `od` are unknown.
   If no word starts the next line, the first half is unknown.

@@ -95,33 +95,58 @@ fn split_line(source: Str, line: Int) -> List<Token> {
   }
 
   chars = places.map(place => typed[place])
-
-  var found = List<Token>(), at = 0
-  while at < chars.size {
-    if chars[at].is_space() {
-      at += 1
-      continue
-    }
-
-    kind: Kind = if is_word_char(chars[at]) { :word } else { :mark }
-    end = if kind == :word { word_end(chars, at) } else { at + 1 }
+  spans(chars).map(((start, end)) => {
     var text = ""
-    for char in typed[places[at]..places[end - 1] + 1] { text.push_char(char) }
+    for char in typed[places[start]..places[end - 1] + 1] { text.push_char(char) }
     if end == chars.size and is_word_char(chars[end - 1]) and has_soft_break(margin) {
       text += writing.soft_hyphen
     }
 
-    follows_space = at == 0 or chars[at - 1].is_space()
-    found.push(Token { text, kind, line, column: places[at] + 1, follows_space })
+    kind: Kind = if is_word_char(chars[start]) { :word } else { :mark }
+    follows_space = start == 0 or chars[start - 1].is_space()
+    Token { text, kind, line, column: places[start] + 1, follows_space }
+  })
+}
+
+// Whether a soft hyphen comes before any space, in what follows a line's last word.
+fn has_soft_break(margin: Str) -> Bool {
+  unicode.split_prefix_where(margin, writing.is_invisible).0.contains(writing.soft_hyphen)
+}
+
+// Where each word and mark of a line starts and ends.
+fn spans(chars: [Char]) -> List<(Int, Int)> {
+  var found = List<(Int, Int)>(), at = 0, run_end = 0
+  while at < chars.size {
+    var end = at + 1
+    if is_word_char(chars[at]) {
+      end = word_end(chars, at)
+
+      // An address stays in one piece, so that no part of it is "corrected". A run is tried once.
+      if at >= run_end {
+        run_end = unspaced_end(chars, at)
+        if chars[at..run_end].any(char => char is '@' | '/') { end = word_end(chars, run_end - 1) }
+      }
+    }
+
+    if not chars[at].is_space() { found.push((at, end)) }
     at = end
   }
 
   found
 }
 
-// Whether a soft hyphen comes before any space, in what follows a line's last word.
-fn has_soft_break(margin: Str) -> Bool {
-  unicode.split_prefix_where(margin, writing.is_invisible).0.contains(writing.soft_hyphen)
+// Where the last word ends, of those that only have an address's marks between them.
+fn unspaced_end(chars: [Char], start: Int) -> Int {
+  var end = start + 1
+  for at in start + 1..chars.size {
+    if is_word_char(chars[at]) {
+      end = at + 1
+    } else if not (chars[at] is '!'..='~' or is_joiner(chars[at])) {
+      break
+    }
+  }
+
+  end
 }
 
 fn word_end(chars: [Char], start: Int) -> Int {
@@ -144,9 +169,7 @@ fn is_word_char(char: Char) -> Bool {
   unicode.is_letter(char) or unicode.is_digit(char) or unicode.category(char) == :nonspacing_mark
 }
 
-// These keep a web or mail address in one piece, so that no part of it is "corrected".
-fn is_address_mark(char: Char) -> Bool { char is '.' | '@' | '/' | '_' }
-
+// The . and _ are for names such as papur.cymru.
 fn is_joiner(char: Char) -> Bool {
-  writing.is_apostrophe(char) or writing.is_hyphen(char) or is_address_mark(char)
+  writing.is_apostrophe(char) or writing.is_hyphen(char) or char is '.' | '_'
 }

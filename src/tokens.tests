@@ -80,7 +80,7 @@ test "any address is one word, without the marks around it" (
   before: List<Part>,
   after: List<Part>,
 ) {
-  for middle in ["@", "://", ".cymru/"] {
+  for middle in ["@", "://", ".cymru/", "’r@", "\u{2011}r/"] {
     address = typed(before) + middle + typed(after)
     expect sentences("at ({address}), y—{address}—ci. Un,dau")
       == ["at ( {address} ) , y — {address} — ci .", "Un , dau"]

@@ -45,6 +45,11 @@ expect_text err '40,000 suggestions in 300,000 words (10,000 unknown)'
 awk 'BEGIN { for (i = 0; i < 1000000; i++) printf "a\047" }' > apostrophes
 expect_exit 0 timeout 30 "$PROGRAM" check "$project/welsh" apostrophes
 
+# So would looking for an address from each of these words.
+awk 'BEGIN { for (i = 0; i < 200000; i++) printf "a," }' > commas
+expect_exit 0 timeout 30 "$PROGRAM" check "$project/welsh" commas
+expect_text err '0 suggestions in 200,000 words (0 unknown)'
+
 # So would going back over a word for each line that it's broken on.
 awk 'BEGIN { for (i = 0; i < 1000000; i++) print "a-" }' > broken
 expect_exit 0 timeout 30 "$PROGRAM" check "$project/welsh" broken
