@@ -8,6 +8,12 @@
   suggested.
 - **Where do two characters count as one letter?** In finding a word's first letter, for the table
   and for the rules. A report's columns count characters, as a text editor does.
+- **Can a word begin or end with an apostrophe?** Today that's always a quotation mark. So the spoken
+  `'y nghath` (my cat) is read as `y nghath`, and corrected to `gath`. Listing `'y` could override
+  that, but would then hide the slip in a quoted `'y cath'`.
+- **Should a sentence have a longest length?** It has none, so no rule is ever cut short. But time
+  grows with the square of a run of words that a rule skips or settles one by one, and with the cube
+  if both happen. With the sample grammar, 20,000 adjectives in a row take 3 seconds.
 
 ## Rules that must always hold
 1. A word never loses its last reading.
@@ -36,6 +42,8 @@
 - If `skipping` meets a word that only may match, `is` and `cannot be` have to hold whether or not
   it's skipped, and `may be` one way or the other. An unknown word is never skipped.
 - A mutation never drops a word's only letter.
+- The names of tags, mutations, sets and rules are compared exactly, so `Fixed` isn't `fixed`.
+- A grammar's file can't be a link that leads out of its folder.
 - A rule that names a tag, word, letter or mutation that the other files lack is a mistake.
 - A run stops at the first mistake in the grammar, or the first article that it can't read.
 - `check` ends with a count of suggestions, words and unknown words, on standard error.

@@ -94,6 +94,7 @@ into fields and the article into words, and they cover runs that don't crash or 
   split at an ending if it's unknown as a whole.
 - A word's first letter is the longest in the alphabet that it begins with. A mutation changes that
   letter as the table says, unless the word is `fixed` or nothing would be left of it.
+- In reading a row of the table, no cell but `(drop)` is taken to drop the letter.
 - A pattern combines its parts as described above, and a condition means what the table above says.
   With `skipping`, `may be` needs a match under some choice of the neighbors' readings, and the
   others have to hold under every choice.
@@ -112,13 +113,14 @@ into fields and the article into words, and they cover runs that don't crash or 
 still the spelling that the rules asked for. If not, that spelling is printed plain.
 
 **Only tested:**
-- Reading the alphabet, the table and the rules, and splitting any of the four files into fields.
-  Nothing proves that a good file is accepted.
-- Splitting an article into sentences and words, and where an ending begins.
+- The rest of reading the alphabet, the table and the rules, and splitting any of the four files into
+  lines and fields. Nothing proves that a good file is accepted.
+- Splitting an article into sentences and words, joining a broken word, and where an ending begins.
 - Which ways of typing count as the same word, what counts as a capital, and what one part of a
   pattern matches. The proofs take these from the code.
 - That a suggestion keeps the writer's capitals, and the rest of the word as it was typed.
 - The text of the report, which removals it shows behind a correction, and the exit code.
 
 src/model.tests compares both commands' reports with a separate slow model's, on thousands of random
-alphabets, tables, word lists, rules and articles. test/run.sh runs the built tool on large inputs.
+alphabets, tables, word lists, rules and articles. Those have every kind of line ending, broken words
+and invisible characters. test/run.sh runs the built tool on large inputs.
