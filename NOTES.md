@@ -1,29 +1,30 @@
 # Notes
 
 ## Open questions about the spec
-- **Does "every remaining reading" cover the neighbors too?** We take it that it does. A rule that
-  asks for a mutation may only rest on what's certain, so `ei cath` is left alone while `ei` could
-  be either "his" or "her", though it's wrong both ways.
-- **What if two rules ask for different spellings of one reading?** Neither wins, and nothing is
-  suggested.
-- **Where do two characters count as one letter?** In finding a word's first letter, for the table
-  and for the rules. A report's columns count characters, as a text editor does.
-- **Can a word begin or end with an apostrophe?** Today that's always a quotation mark. So the spoken
-  `'y nghath` (my cat) is read as `y nghath`, and corrected to `gath`. Listing `'y` could override
-  that, but would then hide the slip in a quoted `'y cath'`.
-- **Should a sentence have a longest length?** It has none, so no rule is ever cut short. But time
-  grows with the square of a run of words that a rule skips or settles one by one, and with the cube
-  if both happen. With the sample grammar, 20,000 adjectives in a row take 3 seconds.
+- **Should a name keep its capital when it replaces a word that has none?** The ticket only takes
+  capitals from the article. We give it one, since it would be an unknown word without it.
+- **Should `write` swap an ending for a whole word, or the other way round?** It does if their tags
+  are the same, so `write "yr" for article` gives `'r -> yr` in `mae'r afal`. The report doesn't say
+  that a space has to be added or removed. The sample's rules name their words, and never do this.
 
 ## Rules that must always hold
 1. A word never loses its last reading.
 2. A correction is suggested only when every remaining reading calls for that same correction.
 3. A word that isn't in the word list is left alone, and nothing is concluded from it.
 4. Two characters that the alphabet lists as a letter are never split: `chwaer` doesn't begin with `c`.
-5. A correction changes only the start of a word, and only as the editors' table says.
+5. A reading is only swapped for a listed word with the same tags, which a rule names. Any other
+   correction changes only the start of a word, and only as the editors' table says.
 6. The rules are applied until none can remove anything more, and that always comes to an end.
+7. Each `begins` behind a suggestion is true of the text once all the suggestions are taken.
+8. A grammar with no `write` rule gives the same reports as it did before there were such rules.
 
 ## Other rules that a user would notice
+- A correction only rests on what's certain of the neighbors too, so `ei cath` is left alone while
+  `ei` could be either "his" or "her", though it's wrong both ways.
+- If two rules ask for different spellings of one reading, or name different words for it, nothing
+  is suggested. A `write` rule that names the reading's own word counts, and is cited.
+- Two characters count as one letter only in finding a word's first letter. A report's columns count
+  characters, as a text editor does, and so does the rule for capitals.
 - No rule looks past `.`, `!`, `?`, `…` or a blank line. A single line break is just a space, so a
   headline needs a blank line after it.
 - In every file, a line ends with LF, CR LF, CR, U+0085, U+2028 or U+2029. That last one ends a
@@ -31,8 +32,12 @@
 - Case is ignored, but a word that's listed with a capital is only found where it has one.
 - Accents matter, but not how they were typed. Nor do curly apostrophes, or invisible characters such
   as a soft hyphen inside a line.
-- A suggestion keeps the writer's capitals, and all after the listed word's first letter as it was
-  typed. If a capital would make it another word, as `SS` for `ß`, it's printed in lower case.
+- A suggestion that swaps no reading for another word keeps the writer's capitals, and all after the
+  listed word's first letter as it was typed. One that swaps any takes only its capitals from the
+  article. If a capital would make either another word, as `SS` for `ß`, it's printed in lower case.
+- For a swap, "a single capital" is a word with one capital and no small letter, such as `'R`. The
+  next word's capitals are those that it was written with, whether or not it's listed.
+- A tag that's repeated on a line of the word list counts once.
 - Letters that are joined by one `-`, `.` or `_` are one word. So are letters that are joined by any
   ASCII marks, if `@` or `/` is among those, so addresses are left alone.
 - A word that ends its line with a hyphen goes on in the word that starts the next. The hyphen stays
