@@ -48,8 +48,23 @@ pub fn has_capital(written: Str) -> Bool { written.char_list().any(char => unico
 pub fn respell(written: Str, spelling: Str, stem: Str) -> Text {
   claim normalize(result) == spelling or result == spelling
 
-  // A capital can make another word, as when ß becomes SS, and the spelling matters more.
-  styled = restyle(written, spelling, stem)
+  styled_or_plain(restyle(written, spelling, stem), spelling)
+}
+
+// Gives a normalized spelling the capitals of the word that it replaces. A single capital could
+// begin a sentence or be part of a headline, so what's written next decides.
+pub fn swap_in(written: Str, spelling: Str, following: Str, is_name: Bool = false) -> Text {
+  claim normalize(result) == spelling or result == spelling
+
+  is_headline = is_all_capitals(written)
+    or (has_capital(written) and not has_small_letter(written) and is_all_capitals(following))
+  if is_headline { return styled_or_plain(unicode.upper(spelling), spelling) }
+  if not (has_capital(written) or is_name) { return spelling }
+  styled_or_plain(recase_first(spelling, unicode.upper_char), spelling)
+}
+
+// A capital can make another word, as when ß becomes SS, and the spelling matters more.
+fn styled_or_plain(take styled: Text, spelling: Str) -> Text {
   if normalize(styled) == spelling { styled } else { spelling }
 }
 
@@ -84,9 +99,10 @@ fn cut_at_stem(written: Str, stem: Str) -> (Str, Str) {
 }
 
 fn is_all_capitals(written: Str) -> Bool {
-  chars = written.char_list()
-  chars.count(char => unicode.is_upper(char)) > 1 and not chars.any(char => unicode.is_lower(char))
+  written.char_list().count(char => unicode.is_upper(char)) > 1 and not has_small_letter(written)
 }
+
+fn has_small_letter(written: Str) -> Bool { written.chars.any(char => unicode.is_lower(char)) }
 
 // Changes the first character that has a case.
 fn recase_first(text: Str, recase: fn(Char) -> Char) -> Text {

@@ -54,6 +54,33 @@ test "a capital that would make another word is left out" {
   expect respell("Ial", "ıal", "al") == "ıal"
 }
 
+test "a swapped word begins with a capital if the written word has one" {
+  expect swap_in("y", "yr", each("ardd", "ARDD", "")) == "yr"
+  expect swap_in(each("Yn", "yN"), "yng", each("Caerdydd", "CAERDYDD")) == "Yng"
+  expect swap_in(each("Ddeg", "DDeg"), "ddeng", "MUNUD") == "Ddeng"
+}
+
+test "a swapped word in a headline stays in capitals" {
+  expect swap_in("YN", "yng", each("CAERDYDD", "Caerdydd", "")) == "YNG"
+  expect swap_in("YR", "y", "GATH") == "Y"
+}
+
+test "the next word says whether a single capital is in a headline" {
+  single = each("Y", "Y\u{302}", "Y\u{ad}", "’R")
+  expect swap_in(single, "yr", each("GARDD", "ŴY", "PÊL-DROED")) == "YR"
+  expect swap_in(single, "yr", each("gardd", "Gardd", "CDau", "A", "A5", ",", "")) == "Yr"
+}
+
+test "a name that's swapped in has a capital, since it's unknown without one" {
+  expect swap_in(each("ynys", "Ynys"), "fôn", "", is_name: true) == "Fôn"
+  expect swap_in("YNYS", "fôn", "", is_name: true) == "FÔN"
+}
+
+test "a capital never makes a swapped word another word" {
+  expect swap_in("YN", "maß", "") == "maß"
+  expect swap_in("Yn", "ıal", "") == "ıal"
+}
+
 table Start | plain: Str | capital: Str | typed: Str {
   single    | "c"        | "C"          | "C"
   double    | "ll"       | "Ll"         | "LL"
