@@ -1,7 +1,6 @@
 // Decides whether a word is misspelled, given the readings that remain.
 import ./grammar { Grammar, is_faithful }
-import ./lexicon { Reading }
-import ./mutations { Table }
+import ./lexicon { Entry, Reading }
 import ./rules { Rule }
 import ./words { Word }
 import ./writing
@@ -27,10 +26,15 @@ pub fn suggest(grammar: Grammar, sentence: [Word], at: Size) -> Text? {
     }
   }
 
-  // A writer who has followed any rule that applies is never corrected.
+  // A writer who has followed any `expect` rule that applies, in the right form, is never
+  // corrected.
   claim every reading in word.readings {
     every rule in grammar.rules {
-      if asked_by(rule, grammar.changes, sentence, at, reading) == written { result is none }
+      if mutation_asked(rule, sentence, at, reading) is some(mutation)
+          and form_of(grammar, sentence, at, reading) is some(form)
+          and form.entry.spelling(grammar.changes, mutation) == written {
+        result is none
+      }
     }
   }
 
@@ -55,11 +59,18 @@ pub fn suggest_as_typed(grammar: Grammar, sentence: [Word], at: Size) -> Text? {
 
   spelling = try suggest(grammar, sentence, at)
   word = sentence[at]
-  writing.respell(word.token.text, spelling, grammar.changes.stem(word.readings[0].entry.word))
+  swaps = word.readings.filter_map(reading => swap_for(grammar, sentence, at, reading))
+  if swaps.is_empty() {
+    writing.respell(word.token.text, spelling, grammar.changes.stem(word.readings[0].entry.word))
+  } else {
+    following = sentence.get(at + 1)?.token.text else ""
+    writing.swap_in(word.token.text, spelling, following, swaps.all(swap => swap.needs_capital))
+  }
 }
 
-// Only a listed word is corrected, and only its start changes, however it's read.
-pub proof fn changes_only_the_start(
+// Only a listed word is corrected. However it's read, either only its start changes, or it becomes
+// a listed word that has the same tags and that a rule names.
+pub proof fn swaps_or_changes_only_the_start(
   grammar: Grammar,
   sentence: [Word],
   at: Size,
@@ -77,14 +88,25 @@ pub proof fn changes_only_the_start(
     writing.normalize(word.token.text).ends_with(stem)
   }
 
-  claim if suggest(grammar, sentence, at) is some(spelling) { spelling.ends_with(stem) }
+  claim if suggest(grammar, sentence, at) is some(spelling) {
+    if swap_for(grammar, sentence, at, reading) is some(swap) {
+      spelling.ends_with(grammar.changes.stem(swap.word))
+        and grammar.word_list.entries.has(swap)
+        and (every tag: Text { swap.tags.has(tag) == reading.entry.tags.has(tag) })
+        and any rule in grammar.rules {
+          rule.action is :write(named) and named == swap.word and rule.target.matches(reading)
+        }
+    } else {
+      spelling.ends_with(stem)
+    }
+  }
 
   prove grammar.word_list.allows(word.token.text, reading)
   prove reading.is_spelled(writing.normalize(word.token.text), grammar.changes)
   prove reading.entry.word.ends_with(stem)
 }
 
-// The rules that ask for a spelling of any of the word's readings.
+// The `write` and `expect` rules that apply to any of the word's readings.
 pub fn rules_behind(grammar: Grammar, sentence: [Word], at: Size) -> List<Rule> {
   require at < sentence.size
 
@@ -93,29 +115,93 @@ pub fn rules_behind(grammar: Grammar, sentence: [Word], at: Size) -> List<Rule> 
     not result.is_empty() and every rule: Rule {
       result.has(rule)
         == (grammar.rules.has(rule) and any reading in sentence[at].readings {
-          asked_by(rule, grammar.changes, sentence, at, reading) == spelling
+          asks_for(rule, grammar, sentence, at, reading, spelling)
         })
     }
   }
 
   grammar.rules.filter(rule => sentence[at].readings.any(reading => {
-    asked_by(rule, grammar.changes, sentence, at, reading) is not none
+    applies(rule, grammar, sentence, at, reading)
   }))
 }
 
-// The spelling that a rule wants for one reading, or none if the rule doesn't apply to it.
-fn asked_by(rule: Rule, changes: Table, sentence: [Word], at: Size, reading: Reading) -> Text? {
+fn applies(rule: Rule, grammar: Grammar, sentence: [Word], at: Size, reading: Reading) -> Bool {
+  mutation_asked(rule, sentence, at, reading) is not none
+    or word_named(rule, grammar, sentence, at, reading) is not none
+}
+
+// The mutation that an `expect` rule wants for one reading, or none if it doesn't apply to it.
+fn mutation_asked(rule: Rule, sentence: [Word], at: Size, reading: Reading) -> Text? {
   claim if rule.action is :expect_mutation(expected)
       and rule.target.matches(reading)
       and every condition in rule.conditions { condition.holds(sentence, at) } {
-    result == reading.entry.spelling(changes, expected)
+    result == expected
   } else {
     result is none
   }
 
   :expect_mutation(mutation) = rule.action else return none
   if not (rule.target.matches(reading) and rule.fits(sentence, at)) { return none }
-  reading.entry.spelling(changes, mutation)
+  mutation
+}
+
+// The listed word that a `write` rule wants for one reading, or none if it doesn't apply to it.
+fn word_named(
+  rule: Rule,
+  grammar: Grammar,
+  sentence: [Word],
+  at: Size,
+  reading: Reading,
+) -> Frozen<Entry>? {
+  claim if rule.action is :write(named)
+      and rule.target.matches(reading)
+      and every condition in rule.conditions { condition.holds(sentence, at) } {
+    result == grammar.word_list.find(named, reading.entry.tags)
+  } else {
+    result is none
+  }
+
+  :write(word) = rule.action else return none
+  if not (rule.target.matches(reading) and rule.fits(sentence, at)) { return none }
+  grammar.word_list.find(word, reading.entry.tags)
+}
+
+// The listed word that a reading should be written as, and whether a rule named it.
+data Form { entry: Frozen<Entry>, is_named: Bool }
+
+// This is none if the rules name different words.
+fn form_of(grammar: Grammar, sentence: [Word], at: Size, reading: Reading) -> Form? {
+  claim if result is some(form) { is_form(grammar, sentence, at, reading, form) }
+  claim every form: Form {
+    if is_form(grammar, sentence, at, reading, form) { result == form }
+  }
+
+  named = grammar.rules.filter_map(rule => word_named(rule, grammar, sentence, at, reading))
+  first = named.first() else return Form { entry: reading.entry, is_named: false }
+  if named.all(other => other == first) { Form { entry: first, is_named: true } } else { none }
+}
+
+// Every `write` rule that applies names this word. If none applies, it's the reading's own.
+spec fn is_form(
+  grammar: Grammar,
+  sentence: [Word],
+  at: Size,
+  reading: Reading,
+  form: Form,
+) -> Bool {
+  form.is_named == (any rule in grammar.rules {
+    word_named(rule, grammar, sentence, at, reading) is not none
+  })
+    and (form.is_named or form.entry == reading.entry)
+    and every rule in grammar.rules {
+      if word_named(rule, grammar, sentence, at, reading) is some(named) { named == form.entry }
+    }
+}
+
+// A reading's form, if that's another word.
+fn swap_for(grammar: Grammar, sentence: [Word], at: Size, reading: Reading) -> Frozen<Entry>? {
+  form = try form_of(grammar, sentence, at, reading)
+  if form.entry.word == reading.entry.word { none } else { form.entry }
 }
 
 // This is none if no rule applies, or if the rules disagree.
@@ -125,12 +211,20 @@ fn agreed_spelling(grammar: Grammar, sentence: [Word], at: Size, reading: Readin
     if calls_for(grammar, sentence, at, reading, spelling) { result == spelling }
   }
 
-  asked = grammar.rules.filter_map(rule => asked_by(rule, grammar.changes, sentence, at, reading))
+  form = try form_of(grammar, sentence, at, reading)
+  asked = grammar.rules.filter_map(rule => {
+    form.entry.spelling(grammar.changes, try mutation_asked(rule, sentence, at, reading))
+  })
+
+  if asked.is_empty() and form.is_named {
+    return form.entry.spelling(grammar.changes, reading.mutation)
+  }
+
   first = try asked.first()
   if asked.all(other => other == first) { first } else { none }
 }
 
-// Some rule asks for this spelling of the reading, and none asks for another.
+// Some rule applies to the reading, and all that do ask for this spelling of it.
 spec fn calls_for(
   grammar: Grammar,
   sentence: [Word],
@@ -138,10 +232,36 @@ spec fn calls_for(
   reading: Reading,
   spelling: Str,
 ) -> Bool {
-  (any rule in grammar.rules {
-    asked_by(rule, grammar.changes, sentence, at, reading) is not none
-  })
+  (any rule in grammar.rules { applies(rule, grammar, sentence, at, reading) })
     and every rule in grammar.rules {
-      if asked_by(rule, grammar.changes, sentence, at, reading) is some(asked) { asked == spelling }
+      if applies(rule, grammar, sentence, at, reading) {
+        asks_for(rule, grammar, sentence, at, reading, spelling)
+      }
     }
+}
+
+// An `expect` rule asks for its mutation of the reading's form. A `write` rule goes along with any
+// of those, and if there are none, it asks for the reading's own mutation.
+spec fn asks_for(
+  rule: Rule,
+  grammar: Grammar,
+  sentence: [Word],
+  at: Size,
+  reading: Reading,
+  spelling: Str,
+) -> Bool {
+  form = form_of(grammar, sentence, at, reading) else return false
+  if mutation_asked(rule, sentence, at, reading) is some(mutation) {
+    return spelling == form.entry.spelling(grammar.changes, mutation)
+  }
+
+  if word_named(rule, grammar, sentence, at, reading) is none { return false }
+  if every other in grammar.rules { mutation_asked(other, sentence, at, reading) is none } {
+    return spelling == form.entry.spelling(grammar.changes, reading.mutation)
+  }
+
+  any other in grammar.rules {
+    mutation_asked(other, sentence, at, reading) is some(expected)
+      and spelling == form.entry.spelling(grammar.changes, expected)
+  }
 }

@@ -42,3 +42,35 @@ test "rules that disagree suggest nothing" {
 test "a neighbor that's still ambiguous causes no correction" {
   expect suggested("ei cath", "a: expect soft on noun\nif -1 is his") is none
 }
+
+const garden = "w: write \"gardd\" for noun\n"
+
+test "a swapped word keeps the reading's mutation, unless a rule expects another" {
+  expect suggested("cath", garden) == "gardd"
+  expect suggested("nghath", garden) == "ngardd"
+  expect suggested(each("y cath", "y gath", "y nghath", "y gardd"), garden + feminine) == "ardd"
+  expect suggested(each("y ardd", "gardd", "ngardd"), garden + feminine) is none
+}
+
+test "a word is only swapped for one with the same tags, where the conditions hold" {
+  expect suggested(each("ci", "gêm", "xyz"), garden) is none
+  expect suggested("y cath", garden + "if -1 is my") is none
+  expect suggested("fy cath", garden + "if -1 is my") == "gardd"
+}
+
+test "rules that name different words suggest nothing, not even a mutation" {
+  expect suggested("y cath", garden + feminine + "b: write \"{each("llong", "cath")}\" for noun")
+    is none
+  expect suggested("y cath", garden + feminine + "b: write \"{each("gardd", "ci")}\" for noun")
+    == "ardd"
+}
+
+test "a swap needs every reading, and one mutation" {
+  expect suggested("cân", garden) is none
+  expect suggested("y cath", garden + feminine + "b: expect nasal on noun") is none
+}
+
+test "an expect rule matches the word as it's written, and mutates its form" {
+  expect suggested("cath", garden + "a: expect soft on c-") == "ardd"
+  expect suggested("cath", garden + "a: expect soft on g-") == "gardd"
+}

@@ -169,7 +169,7 @@ pub spec fn is_true_of(word: Word, removal: Removal, all_rules: [Rule]) -> Bool 
 
 // Wherever the rule's conditions hold, it matches either all of a word's readings or none of them.
 pub spec fn is_spent(rule: Rule, sentence: [Word]) -> Bool {
-  rule.action is :expect_mutation(_) or every at in 0..sentence.size {
+  rule.action is :expect_mutation(_) | :write(_) or every at in 0..sentence.size {
     if rule.fits(sentence, at) { is_undivided(sentence[at], rule) }
   }
 }

@@ -175,6 +175,21 @@ pub fn Lexicon.has_word(self, word: Str) -> Bool {
   @by_spelling.get(word) is some(listed) and listed.any(reading => reading.mutation == radical)
 }
 
+// A line of the list that has this word, which is already normalized, and just these tags. It's
+// only one that needs a capital if they all do.
+pub fn Lexicon.find(self, word: Str, tags: [Text]) -> Frozen<Entry>? {
+  claim (result is none) == every entry in @entries { not entry.lists(word, tags) }
+  claim if result is some(found) { @entries.has(found) and found.lists(word, tags) }
+
+  listed = try @by_spelling.get(word)
+  matching = listed.map(reading => reading.entry).filter(entry => entry.lists(word, tags))
+  matching.first_where(entry => not entry.needs_capital) else matching.first()
+}
+
+pub fn Entry.lists(self, word: Str, tags: [Text]) -> Bool {
+  @word == word and @tags.all(tag => tags.has(tag)) and tags.all(tag => @tags.has(tag))
+}
+
 pub fn punctuation(mark: Str) -> Reading {
   word = writing.normalize(mark)
   entry = Entry { word, first_letter: none, tags: [punctuation_tag], needs_capital: false }

@@ -27,6 +27,20 @@ test "a soft hyphen at the end of a listed word doesn't hide it" {
 
 test "a word is never mutated to nothing" { expect readings_of("", "g noun").is_empty() }
 
+test "a word is found by exactly its tags, in any order" {
+  listed = parse("cath noun fem\ncath verb", samples.changes())
+  expect listed.find("cath", ["fem", "noun"])?.word == "cath"
+  expect listed.find("cath", ["verb", "verb"])?.word == "cath"
+  expect listed.find("cath", ["noun"]) is none
+  expect listed.find("cath", ["noun", "fem", "verb"]) is none
+  expect listed.find(each("gath", "ci"), ["verb"]) is none
+}
+
+test "a word that's listed with and without a capital is found without" {
+  listed = parse(each("Môn noun\nmôn noun", "môn noun\nMôn noun"), samples.changes())
+  expect listed.find("môn", ["noun"])?.needs_capital == false
+}
+
 fn mistake_in(source: Str) -> Text {
   _ = parse(source, samples.changes()) catch mistake { return "{mistake.line}: {mistake.message}" }
   "accepted"

@@ -92,12 +92,7 @@ fn Vocabulary.feature(self, line: Line, text: Str) -> Feature {
     fail line.mistake("| needs a choice on each side, with no spaces")
   }
 
-  if text.strip_prefix("\"")?.strip_suffix("\"") is some(quoted) {
-    word = writing.normalize(quoted)
-    if not @word_list.has_word(word) { fail line.mistake("{text} isn't in the word list") }
-    return :word(word)
-  }
-
+  if @quoted_word(line, text) is some(word) { return :word(word) }
   if text.strip_suffix("-") is some(start) {
     letter = writing.normalize(start)
     if not @changes.alphabet.has(letter) {
@@ -110,4 +105,11 @@ fn Vocabulary.feature(self, line: Line, text: Str) -> Feature {
   if @changes.has(text) { return :mutation(text) }
   if @word_list.has_tag(text) { return :tag(text) }
   fail line.mistake("'{text}' isn't a tag, a mutation or an earlier set")
+}
+
+// The listed word that's between quotes, or none if there are no quotes.
+pub fn Vocabulary.quoted_word(self, line: Line, text: Str) -> Text? {
+  word = writing.normalize(try text.strip_prefix("\"")?.strip_suffix("\""))
+  if not @word_list.has_word(word) { fail line.mistake("{text} isn't in the word list") }
+  word
 }

@@ -15,7 +15,7 @@ pub data Rule {
   reason: List<Text> = [],  // a piece for each of its "because" lines
 }
 
-pub type Action = keep | discard | expect_mutation(Text)
+pub type Action = keep | discard | expect_mutation(Text) | write(word: Text)
 
 pub fn Rule.fits(self, sentence: [Word], at: Size) -> Bool {
   claim result == every condition in @conditions { condition.holds(sentence, at) }
@@ -28,11 +28,11 @@ pub spec fn Rule.rejects(self, reading: Reading) -> Bool {
   match @action {
     :keep => not @target.matches(reading)
     :discard => @target.matches(reading)
-    :expect_mutation(_) => false
+    :expect_mutation(_) | :write(_) => false
   }
 }
 
-// A rule that asks for a mutation has only conditions that are certain.
+// A rule that asks for a correction has only conditions that are certain.
 pub spec fn Rule.never_guesses(self) -> Bool {
   @action is :keep | :discard or every condition in @conditions { condition.certainty != :may_be }
 }
@@ -75,7 +75,15 @@ fn parse_heading(line: Line, changes: Table, vocabulary: Vocabulary) -> Rule {
       if not changes.has(mutation) { fail line.mistake("'{mutation}' isn't in the table") }
       (Action.expect_mutation(mutation), line.fields[4..])
     }
-    else => fail line.mistake("expected 'keep', 'discard' or 'expect MUTATION on' after the name")
+    [_, "write", quoted, "for", ..] => {
+      word = vocabulary.quoted_word(line, quoted)
+        else fail line.mistake(`the word to write needs quotes, as in: write "yr" for "y"`)
+      (Action.write(word), line.fields[4..])
+    }
+    [_, "write", ..] => fail line.mistake(`expected a word and 'for', as in: write "yr" for "y"`)
+    else => fail line.mistake(
+      `expected 'keep', 'discard' or 'expect MUTATION on' after the name, or 'write "WORD" for'`
+    )
   }
 
   Rule {
@@ -94,7 +102,7 @@ fn Rule.add_clause(edit self, line: Line, vocabulary: Vocabulary) {
   }
 
   condition = conditions.parse(line, vocabulary)
-  if @action is :expect_mutation(_) and condition.certainty == :may_be {
+  if @action is :expect_mutation(_) | :write(_) and condition.certainty == :may_be {
     fail line.mistake("a correction can't rest on 'may be'; use 'is' or 'cannot be'")
   }
 

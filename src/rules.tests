@@ -39,7 +39,7 @@ test "mistakes in the rules are explained" {
   expect mistake_in("keep noun")
     == "1: expected 'if', 'because', 'set', or a rule's name and a colon"
   expect mistake_in(each("a:", "a: select noun", "a: expect soft noun"))
-    == "1: expected 'keep', 'discard' or 'expect MUTATION on' after the name"
+    == `1: expected 'keep', 'discard' or 'expect MUTATION on' after the name, or 'write "WORD" for'`
   expect mistake_in("a: keep") == "1: expected something to match, such as a tag"
   expect mistake_in("a: expect hard on noun") == "1: 'hard' isn't in the table"
   expect mistake_in("a: keep noun\na: keep verb") == "2: the rule on line 1 is already called 'a'"
@@ -47,6 +47,20 @@ test "mistakes in the rules are explained" {
 }
 
 test "a correction can't rest on a guess about a neighbor" {
-  expect mistake_in("a: expect soft on noun\nif -1 may be his")
+  expect mistake_in(each("a: expect soft on noun", `a: write "ci" for noun`) + "\nif -1 may be his")
     == "2: a correction can't rest on 'may be'; use 'is' or 'cannot be'"
+}
+
+test "a write rule names one listed word, however it's typed" {
+  expect rules_of(`a: write "’R" for article`)[0].action == :write("'r")
+  expect mistake_in("a: write {each("ci", `"ci`, `"`, "noun")} for noun")
+    == `1: the word to write needs quotes, as in: write "yr" for "y"`
+  unlisted = each(`"gi"`, `""`, `"ci"|"cath"`)
+  expect mistake_in("a: write {unlisted} for noun") == "1: {unlisted} isn't in the word list"
+}
+
+test "a write rule says what it's for" {
+  expect mistake_in(each("a: write", `a: write "ci"`, `a: write "ci" on noun`, "a: write for noun"))
+    == `1: expected a word and 'for', as in: write "yr" for "y"`
+  expect mistake_in(`a: write "ci" for`) == "1: expected something to match, such as a tag"
 }
