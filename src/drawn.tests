@@ -76,6 +76,19 @@ fn entries(edit rng: Rng) -> List<Entry> {
   found
 }
 
+// Gives some words another form, which has most of their readings, with the tags in any order.
+pub fn Language.add_forms(edit self, edit rng: Rng) {
+  for _ in 0..1 + rng.below(4) {
+    original = pick(edit rng, @entries).word
+    word: Text = pick(edit rng, ["a", "ac", "gan", "ngan", "chan", "dan-lan", "ŵn", "kan", "'r"])
+    for entry in @entries.filter(entry => entry.word == original) {
+      var form = Entry { word, tags: entry.tags, is_name: word != "'r" and rng.chance(0.1) }
+      rng.shuffle(edit form.tags)
+      if rng.chance(0.9) { @entries.push(form) }
+    }
+  }
+}
+
 fn tags(edit rng: Rng) -> List<Text> {
   var found: List<Text> = [pick(edit rng, ["noun", "verb", "adj"])]
   if rng.chance(0.4) { found.push("fem") }

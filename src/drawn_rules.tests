@@ -19,7 +19,7 @@ pub table Verb | text: Str {
 }
 
 pub data Condition { offset: Int, verb: Verb, pattern: Pattern, skipping: Pattern? }
-pub type Action = keep | discard | ask(Text)
+pub type Action = keep | discard | ask(Text) | write(Text)
 
 pub data Rule {
   name: Text,
@@ -32,7 +32,7 @@ pub data Rule {
 
 pub data Rulebook { file: Text, rules: List<Rule> }
 
-pub fn rulebook(edit rng: Rng, language: Language) -> Rulebook {
+pub fn rulebook(edit rng: Rng, language: Language, has_swaps: Bool) -> Rulebook {
   var file = "", sets = List<Choice>(), rules = List<Rule>()
   for number in 0..rng.below(3) {
     members = [choice(edit rng, language, sets), choice(edit rng, language, sets)]
@@ -41,7 +41,8 @@ pub fn rulebook(edit rng: Rng, language: Language) -> Rulebook {
   }
 
   for number in 0..rng.below(9) {
-    drawn_rule = rule(edit rng, language, sets, "r{number}", file.count("\n") + 1)
+    var drawn_rule = rule(edit rng, language, sets, "r{number}", file.count("\n") + 1)
+    if has_swaps and rng.chance(0.4) { drawn_rule.make_swap(edit rng, language) }
     file += drawn_rule.source()
     rules.push(drawn_rule)
   }
@@ -69,6 +70,17 @@ fn rule(edit rng: Rng, language: Language, sets: [Choice], name: Str, line: Int)
 
   reason: Text? = if rng.chance(0.5) { "{name} says so." } else { none }
   Rule { name, line, action, target, conditions, reason }
+}
+
+// Turns a rule into a `write` rule. Half of them are for any word, or few would ever apply.
+fn Rule.make_swap(edit self, edit rng: Rng, language: Language) {
+  @name = "write-{@name}"
+  @action = :write(pick(edit rng, language.entries).word)
+  @conditions.retain(condition => condition.verb != :may)
+  @conditions.truncate(pick(edit rng, [0, 0, 1, 2]))
+  if rng.chance(0.5) {
+    @target = Pattern { terms: [Term { choices: [:tag("punctuation")], is_negated: true }] }
+  }
 }
 
 fn pattern(edit rng: Rng, language: Language, sets: [Choice]) -> Pattern {
@@ -121,6 +133,7 @@ fn Rule.source(self) -> Text {
     :keep => "keep"
     :discard => "discard"
     :ask(asked) => "expect {asked} on"
+    :write(word) => "write \"{word}\" for"
   }
 
   var source = "{@name}: {action} {@target.source()}\n"

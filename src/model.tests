@@ -1,7 +1,8 @@
 // Compares all that the commands print with a slow model, on random grammars and articles. The
 // model is written from the spec and README.md, and calls nothing of the real code's.
 import random
-import ./drawn { Article, Item, Language, Reading }
+import unicode
+import ./drawn { Article, Entry, Item, Language, Reading }
 import ./drawn_rules { Choice, Condition, Pattern, Rule }
 import ./report
 import ./samples
@@ -94,27 +95,57 @@ fn Model.new(language: Language, rules: [Rule], sentence: [Item]) -> Model {
   }
 }
 
+// The `write` and `expect` rules that apply to a reading.
+fn Model.rules_for(self, at: Int, reading: Reading) -> List<Rule> {
+  @rules.filter(
+    rule => @takes(rule.target, reading) and @applies(rule, at) and match rule.action {
+      :keep | :discard => false
+      :ask(_) => true
+      :write(word) => not @listings(word, reading).is_empty()
+    }
+  )
+}
+
+fn Model.listings(self, word: Str, reading: Reading) -> List<Entry> {
+  tags = reading.entry.tags.sorted()
+  @language.entries.filter(entry => entry.word == word and entry.tags.sorted() == tags)
+}
+
 fn Model.correction(self, at: Int) -> Text? {
-  var spellings = List<Text>()
+  var spellings = List<Text>(), swaps = List<Entry>()
   for reading in @words[at].readings {
-    var is_covered = false
-    for rule in @rules {
-      if rule.action is :ask(mutation) and @takes(rule.target, reading) and @applies(rule, at) {
-        spellings.push_unique(@language.spelled(reading.entry, mutation))
-        is_covered = true
-      }
+    var forms = List<Text>(), mutations = List<Text>()
+    for rule in @rules_for(at, reading) {
+      if rule.action is :write(word) { forms.push_unique(word) }
+      if rule.action is :ask(mutation) { mutations.push(mutation) }
     }
 
-    if not is_covered { return none }
+    if forms.size > 1 or (forms + mutations).is_empty() { return none }
+    if mutations.is_empty() { mutations.push(reading.mutation) }
+    form = Entry { ..reading.entry, word: forms.first() else reading.entry.word }
+    if form != reading.entry { swaps.append(@listings(form.word, reading)) }
+    for mutation in mutations { spellings.push_unique(@language.spelled(form, mutation)) }
   }
 
-  if spellings is [only] and only != @words[at].item.plain { only } else { none }
+  item = @words[at].item
+  [right] = spellings else return none
+  if right == item.plain { return none }
+  if swaps.is_empty() { item.style.write(right) } else { @with_capitals(at, right, swaps) }
+}
+
+fn Model.with_capitals(self, at: Int, swapped: Str, listed: [Entry]) -> Text {
+  item = @words[at].item
+  is_single_capital = item.style == :capital and item.plain.char_count() == 1
+  deciding = @words.get(if is_single_capital { at + 1 } else { at })
+  if deciding?.item.style == :headline { return unicode.upper(swapped) }
+  if item.style == :lower and listed.any(entry => not entry.is_name) { return swapped }
+  if swapped == "'r" { "'R" } else { drawn.Style.capital.write(swapped) }
 }
 
 fn Model.reasons(self, at: Int) -> List<Text> {
   var reasons = List<Text>(), involved: List<Int> = [at]
-  for rule in @rules.filter(rule => rule.action is :ask(_) and @applies(rule, at)) {
-    if not @words[at].readings.any(reading => @takes(rule.target, reading)) { continue }
+  applied = @words[at].readings.flat_map(reading => @rules_for(at, reading))
+  for rule in @rules.filter(rule => applied.has(rule)) {
     reasons.push(cited(rule))
     for condition in rule.conditions {
       nearest = at + condition.offset
@@ -161,7 +192,7 @@ fn Model.print(self, edit output: Output) {
 
     right = @correction(at) else continue
     output.totals.suggestions += 1
-    output.check += "{heading} -> {word.item.style.write(right)}\n  {@excerpt(at)}\n"
+    output.check += "{heading} -> {right}\n  {@excerpt(at)}\n"
     for reason in @reasons(at) { output.check += "  {reason}\n" }
   }
 }
@@ -179,10 +210,11 @@ fn real_output(language: Language, rules_file: Str, article: Article) -> Output 
 }
 
 // Returns what both printed.
-fn compare(seed: u64) -> Output {
+fn compare(seed: u64, has_swaps: Bool = false) -> Output {
   var rng = random.new(seed), expected = Output {}
-  language = drawn.language(edit rng)
-  book = drawn_rules.rulebook(edit rng, language)
+  var language = drawn.language(edit rng)
+  if has_swaps { language.add_forms(edit rng) }
+  book = drawn_rules.rulebook(edit rng, language, has_swaps)
   article = drawn.article(edit rng, language)
   for sentence in article.sentences { Model(language, book.rules, sentence).print(edit expected) }
 
@@ -210,4 +242,17 @@ test "it agrees on plenty of removals, corrections and explanations" {
   }
 
   expect removals > 2_000 and corrections > 500 and explained > 250
+}
+
+test "the checker agrees with the model on swaps" (seed: u64) { _ = compare(seed, has_swaps: true) }
+
+test "it agrees on plenty of swaps" {
+  set_time_limit(120s)
+  var swaps = 0
+  for seed in 0..2_000 {
+    output = compare(u64(seed), has_swaps: true)
+    swaps += output.check.count("\n  write-")
+  }
+
+  expect swaps > 1_000
 }
