@@ -1,38 +1,47 @@
 // What a rule asks of a word's neighbors, as in: if -1 is noun fem skipping adj
+import ./alphabet { Letter }
 import ./lexicon { Reading }
 import ./lines { Line }
 import ./patterns { Pattern, Vocabulary }
 import ./words { Word, is_narrowed }
 
-// How many of the neighbor's readings have to match: all, at least one, or none.
-pub type Certainty = must_be | may_be | cannot_be
+// The first three say how many of the neighbor's readings have to match: all, at least one, or
+// none. The last is about the next word's spelling.
+pub type Verb = must_be | may_be | cannot_be | begins
 
-pub data Condition { offset: i32, certainty: Certainty, pattern: Pattern, skipping: Pattern? }
+pub data Condition { offset: i32, verb: Verb, pattern: Pattern, skipping: Pattern? }
+  where verb != :begins or (offset == 1 and skipping is none)
 
-pub fn Condition.holds(self, sentence: [Word], at: Size) -> Bool {
-  claim if @skipping is none {
+// Only `begins` looks at the next letter, which is the next word's first once it's been corrected.
+pub fn Condition.holds(self, sentence: [Word], at: Size, next_letter: Letter? = none) -> Bool {
+  claim if @skipping is none and @verb != :begins {
     result
       == if sentence.get(at + @offset) is some(neighbor) {
-        not neighbor.is_unknown() and match @certainty {
+        not neighbor.is_unknown() and match @verb {
           :must_be => every reading in neighbor.readings { @pattern.matches(reading) }
           :may_be => any reading in neighbor.readings { @pattern.matches(reading) }
-          :cannot_be => every reading in neighbor.readings { not @pattern.matches(reading) }
+          else => every reading in neighbor.readings { not @pattern.matches(reading) }
         }
       } else {
-        @certainty == :cannot_be
+        @verb == :cannot_be
       }
   }
 
-  // "May be" needs one way of reading the neighbors that matches. The others need every way to
-  // agree.
+  // "May be" needs one way of reading the neighbors that matches. "Is" and "cannot be" need every
+  // way to agree.
   spec nearest = at + @offset
-  claim result == match @certainty {
+  claim result == match @verb {
     :may_be => @can_end(:matched, sentence, nearest)
     :cannot_be =>
       not @can_end(:matched, sentence, nearest) and not @can_end(:unknown, sentence, nearest)
     :must_be => not @can_end(:missed, sentence, nearest)
       and not @can_end(:unknown, sentence, nearest)
       and not @can_end(:edge, sentence, nearest)
+    :begins => sentence.get(at + 1) is some(next)
+      and next.token.kind == :word
+      and not next.is_unknown()
+      and next_letter is some(letter)
+      and @pattern.matches_letter(letter)
   }
 
   // Nothing is concluded from an unknown neighbor, and it's never skipped.
@@ -41,18 +50,22 @@ pub fn Condition.holds(self, sentence: [Word], at: Size) -> Bool {
   seen = @words_seen(sentence, at)
   spec farthest = if @offset < 0 { nearest - seen.size + 1 } else { nearest + seen.size - 1 }
   proof if not seen.is_empty() { outcomes_between(self, sentence, nearest, farthest) }
-  match @certainty {
+  match @verb {
     :may_be => @finds(seen, matching: true)
     :cannot_be => are_known(seen) and not @finds(seen, matching: true)
     :must_be => are_known(seen)
       and seen.any(word => not @may_skip(word))
       and not @finds(seen, matching: false)
+    :begins => are_known(seen)
+      and seen.any(word => word.token.kind == :word)
+      and next_letter is some(letter)
+      and @pattern.matches_letter(letter)
   }
 }
 
 // "Is" and "cannot be" are never guesses: they still hold whichever readings turn out to be right.
 pub proof fn is_never_a_guess(condition: Condition, sentence: [Word], meant: [Word], at: Size) {
-  require condition.certainty != :may_be and is_narrowed(meant, sentence)
+  require condition.verb != :may_be and is_narrowed(meant, sentence)
   claim if condition.holds(sentence, at) { condition.holds(meant, at) }
 
   prove every outcome: Outcome {
@@ -173,11 +186,14 @@ fn are_known(seen: [Word]) -> Bool { seen.all(word => not word.is_unknown()) }
 
 // Reads a line that begins with "if".
 pub fn parse(line: Line, vocabulary: Vocabulary) -> Condition {
-  (certainty, rest) = match line.fields {
-    [_, _, "is", ..] => (Certainty.must_be, line.fields[3..])
-    [_, _, "may", "be", ..] => (Certainty.may_be, line.fields[4..])
-    [_, _, "cannot", "be", ..] => (Certainty.cannot_be, line.fields[4..])
-    else => fail line.mistake("expected a position, and then 'is', 'may be' or 'cannot be'")
+  (verb, rest) = match line.fields {
+    [_, _, "is", ..] => (Verb.must_be, line.fields[3..])
+    [_, _, "may", "be", ..] => (Verb.may_be, line.fields[4..])
+    [_, _, "cannot", "be", ..] => (Verb.cannot_be, line.fields[4..])
+    [_, _, "begins", ..] => (Verb.begins, line.fields[3..])
+    else => fail line.mistake(
+      "expected a position, and then 'is', 'may be' or 'cannot be', or '+1 begins'"
+    )
   }
 
   offset = parse_offset(line.fields[1])
@@ -187,9 +203,17 @@ pub fn parse(line: Line, vocabulary: Vocabulary) -> Condition {
     fail line.mistake("position 0 is the word itself, so there's nothing to skip")
   }
 
+  if verb == :begins and (offset != 1 or keyword_at is not none) {
+    fail line.mistake("'begins' only looks at the next word; use +1, without 'skipping'")
+  }
+
   pattern = vocabulary.pattern(line, rest[..(keyword_at else rest.size)])
+  if verb == :begins and not pattern.has_only_letters() {
+    fail line.mistake("'begins' takes only letters, such as ng-, and sets of letters")
+  }
+
   skipping = keyword_at.map(at => vocabulary.pattern(line, rest[at + 1..]))
-  Condition { offset, certainty, pattern, skipping }
+  Condition { offset, verb, pattern, skipping }
 }
 
 fn parse_offset(text: Str) -> i32? { i32.of(try text.to_int()) }

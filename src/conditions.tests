@@ -52,10 +52,20 @@ fn mistake_in(source: Str) -> Text {
 
 test "mistakes in a condition are explained" {
   expect mistake_in(each("if", "if -1 noun", "if -1 may noun"))
-    == "expected a position, and then 'is', 'may be' or 'cannot be'"
+    == "expected a position, and then 'is', 'may be' or 'cannot be', or '+1 begins'"
   expect mistake_in("if next is noun") == "'next' isn't a position, such as -1 or +2"
   expect mistake_in("if 9999999999 is noun") == "'9999999999' isn't a position, such as -1 or +2"
   expect mistake_in("if 0 is noun skipping adj")
     == "position 0 is the word itself, so there's nothing to skip"
   expect mistake_in("if -1 is noun skipping") == "expected something to match, such as a tag"
+}
+
+test "'begins' is only about the next word, and only about letters" {
+  expect mistake_in("if {each("+1", "1")} begins not ng-|m- not A-") == "accepted"
+  expect mistake_in(
+    each("if -1 begins m-", "if 0 begins m-", "if +2 begins m-", "if +1 begins m- skipping adj")
+  ) == "'begins' only looks at the next word; use +1, without 'skipping'"
+  expect mistake_in("if +1 begins {each("noun", `"ci"`, "soft", "m-|noun", "m- not noun")}")
+    == "'begins' takes only letters, such as ng-, and sets of letters"
+  expect mistake_in("if +1 begins") == "expected something to match, such as a tag"
 }

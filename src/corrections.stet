@@ -1,27 +1,48 @@
 // Decides whether a word is misspelled, given the readings that remain.
+import ./alphabet { Letter }
 import ./grammar { Grammar, is_faithful }
 import ./lexicon { Entry, Reading }
 import ./rules { Rule }
 import ./words { Word }
 import ./writing
 
+// Each word's suggestion, as it's printed. One can depend on the next, so they're made from the
+// end.
+pub fn suggest_all(grammar: Grammar, sentence: [Word]) -> List<Text?> {
+  claim result.size == sentence.size
+  claim every at in 0..sentence.size {
+    result[at] == suggest_as_typed(grammar, sentence, at, after(result, at))
+  }
+
+  var suggested: List<Text?> = List.filled(sentence.size, none)
+  for at in reverse 0..sentence.size {
+    suggested[at] = suggest_as_typed(grammar, sentence, at, after(suggested, at))
+  }
+
+  suggested
+}
+
+// The next word's suggestion, which the functions below take as `next`.
+pub fn after(suggested: [Text?], at: Size) -> Text? { try suggested.get(at + 1) }
+
 // The normalized spelling to suggest for the word at a position.
-pub fn suggest(grammar: Grammar, sentence: [Word], at: Size) -> Text? {
+pub fn suggest(grammar: Grammar, sentence: [Word], at: Size, next: Text?) -> Text? {
   require at < sentence.size
   spec word = sentence[at]
   spec written = writing.normalize(word.token.text)
 
   claim if word.is_unknown() { result is none }
   claim if result is some(spelling) {
-    spelling != written
-      and every reading in word.readings { calls_for(grammar, sentence, at, reading, spelling) }
+    spelling != written and every reading in word.readings {
+      calls_for(grammar, sentence, at, next, reading, spelling)
+    }
   }
 
   // No correction that they all call for is missed.
   claim every spelling: Text {
-    if not word.is_unknown()
-        and spelling != written
-        and every reading in word.readings { calls_for(grammar, sentence, at, reading, spelling) } {
+    if not word.is_unknown() and spelling != written and every reading in word.readings {
+      calls_for(grammar, sentence, at, next, reading, spelling)
+    } {
       result == spelling
     }
   }
@@ -31,7 +52,7 @@ pub fn suggest(grammar: Grammar, sentence: [Word], at: Size) -> Text? {
   claim every reading in word.readings {
     every rule in grammar.rules {
       if mutation_asked(rule, sentence, at, reading) is some(mutation)
-          and form_of(grammar, sentence, at, reading) is some(form)
+          and form_of(grammar, sentence, at, next, reading) is some(form)
           and form.entry.spelling(grammar.changes, mutation) == written {
         result is none
       }
@@ -39,27 +60,27 @@ pub fn suggest(grammar: Grammar, sentence: [Word], at: Size) -> Text? {
   }
 
   readings = sentence[at].readings
-  wanted = try agreed_spelling(grammar, sentence, at, try readings.first())
+  wanted = try agreed_spelling(grammar, sentence, at, next, try readings.first())
   if wanted == writing.normalize(sentence[at].token.text) { return none }
   for reading in readings[1..] {
-    if agreed_spelling(grammar, sentence, at, reading) != wanted { return none }
+    if agreed_spelling(grammar, sentence, at, next, reading) != wanted { return none }
   }
 
   wanted
 }
 
 // The suggestion as it's printed, in the writer's own capitals and accents.
-pub fn suggest_as_typed(grammar: Grammar, sentence: [Word], at: Size) -> Text? {
+pub fn suggest_as_typed(grammar: Grammar, sentence: [Word], at: Size, next: Text?) -> Text? {
   require at < sentence.size
-  claim if suggest(grammar, sentence, at) is some(spelling) {
+  claim if suggest(grammar, sentence, at, next) is some(spelling) {
     result is some(typed) and (writing.normalize(typed) == spelling or typed == spelling)
   } else {
     result is none
   }
 
-  spelling = try suggest(grammar, sentence, at)
+  spelling = try suggest(grammar, sentence, at, next)
   word = sentence[at]
-  swaps = word.readings.filter_map(reading => swap_for(grammar, sentence, at, reading))
+  swaps = word.readings.filter_map(reading => swap_for(grammar, sentence, at, next, reading))
   if swaps.is_empty() {
     writing.respell(word.token.text, spelling, grammar.changes.stem(word.readings[0].entry.word))
   } else {
@@ -74,6 +95,7 @@ pub proof fn swaps_or_changes_only_the_start(
   grammar: Grammar,
   sentence: [Word],
   at: Size,
+  next: Text?,
   reading: Reading,
 ) {
   require at < sentence.size and is_faithful(sentence[at], grammar)
@@ -88,8 +110,8 @@ pub proof fn swaps_or_changes_only_the_start(
     writing.normalize(word.token.text).ends_with(stem)
   }
 
-  claim if suggest(grammar, sentence, at) is some(spelling) {
-    if swap_for(grammar, sentence, at, reading) is some(swap) {
+  claim if suggest(grammar, sentence, at, next) is some(spelling) {
+    if swap_for(grammar, sentence, at, next, reading) is some(swap) {
       spelling.ends_with(grammar.changes.stem(swap.word))
         and grammar.word_list.entries.has(swap)
         and (every tag: Text { swap.tags.has(tag) == reading.entry.tags.has(tag) })
@@ -107,27 +129,34 @@ pub proof fn swaps_or_changes_only_the_start(
 }
 
 // The `write` and `expect` rules that apply to any of the word's readings.
-pub fn rules_behind(grammar: Grammar, sentence: [Word], at: Size) -> List<Rule> {
+pub fn rules_behind(grammar: Grammar, sentence: [Word], at: Size, next: Text?) -> List<Rule> {
   require at < sentence.size
 
   // A correction is shown with every rule that asks for it, and with no other. There's always one.
-  claim if suggest(grammar, sentence, at) is some(spelling) {
+  claim if suggest(grammar, sentence, at, next) is some(spelling) {
     not result.is_empty() and every rule: Rule {
       result.has(rule)
         == (grammar.rules.has(rule) and any reading in sentence[at].readings {
-          asks_for(rule, grammar, sentence, at, reading, spelling)
+          asks_for(rule, grammar, sentence, at, next, reading, spelling)
         })
     }
   }
 
   grammar.rules.filter(rule => sentence[at].readings.any(reading => {
-    applies(rule, grammar, sentence, at, reading)
+    applies(rule, grammar, sentence, at, next, reading)
   }))
 }
 
-fn applies(rule: Rule, grammar: Grammar, sentence: [Word], at: Size, reading: Reading) -> Bool {
+fn applies(
+  rule: Rule,
+  grammar: Grammar,
+  sentence: [Word],
+  at: Size,
+  next: Text?,
+  reading: Reading,
+) -> Bool {
   mutation_asked(rule, sentence, at, reading) is not none
-    or word_named(rule, grammar, sentence, at, reading) is not none
+    or word_named(rule, grammar, sentence, at, next, reading) is not none
 }
 
 // The mutation that an `expect` rule wants for one reading, or none if it doesn't apply to it.
@@ -151,32 +180,42 @@ fn word_named(
   grammar: Grammar,
   sentence: [Word],
   at: Size,
+  next: Text?,
   reading: Reading,
 ) -> Frozen<Entry>? {
   claim if rule.action is :write(named)
       and rule.target.matches(reading)
-      and every condition in rule.conditions { condition.holds(sentence, at) } {
+      and every condition in rule.conditions {
+        condition.holds(sentence, at, next_letter(grammar, sentence, at, next))
+      } {
     result == grammar.word_list.find(named, reading.entry.tags)
   } else {
     result is none
   }
 
   :write(word) = rule.action else return none
-  if not (rule.target.matches(reading) and rule.fits(sentence, at)) { return none }
+  if not rule.target.matches(reading) { return none }
+  if not rule.fits(sentence, at, next_letter(grammar, sentence, at, next)) { return none }
   grammar.word_list.find(word, reading.entry.tags)
+}
+
+// The first letter of the next word's suggestion, or of that word as written if it has none.
+fn next_letter(grammar: Grammar, sentence: [Word], at: Size, next: Text?) -> Letter? {
+  word = try sentence.get(at + 1)
+  grammar.changes.alphabet.first_letter(writing.normalize(next else word.token.text))
 }
 
 // The listed word that a reading should be written as, and whether a rule named it.
 data Form { entry: Frozen<Entry>, is_named: Bool }
 
 // This is none if the rules name different words.
-fn form_of(grammar: Grammar, sentence: [Word], at: Size, reading: Reading) -> Form? {
-  claim if result is some(form) { is_form(grammar, sentence, at, reading, form) }
+fn form_of(grammar: Grammar, sentence: [Word], at: Size, next: Text?, reading: Reading) -> Form? {
+  claim if result is some(form) { is_form(grammar, sentence, at, next, reading, form) }
   claim every form: Form {
-    if is_form(grammar, sentence, at, reading, form) { result == form }
+    if is_form(grammar, sentence, at, next, reading, form) { result == form }
   }
 
-  named = grammar.rules.filter_map(rule => word_named(rule, grammar, sentence, at, reading))
+  named = grammar.rules.filter_map(rule => word_named(rule, grammar, sentence, at, next, reading))
   first = named.first() else return Form { entry: reading.entry, is_named: false }
   if named.all(other => other == first) { Form { entry: first, is_named: true } } else { none }
 }
@@ -186,32 +225,47 @@ spec fn is_form(
   grammar: Grammar,
   sentence: [Word],
   at: Size,
+  next: Text?,
   reading: Reading,
   form: Form,
 ) -> Bool {
   form.is_named == (any rule in grammar.rules {
-    word_named(rule, grammar, sentence, at, reading) is not none
+    word_named(rule, grammar, sentence, at, next, reading) is not none
   })
     and (form.is_named or form.entry == reading.entry)
     and every rule in grammar.rules {
-      if word_named(rule, grammar, sentence, at, reading) is some(named) { named == form.entry }
+      if word_named(rule, grammar, sentence, at, next, reading) is some(named) {
+        named == form.entry
+      }
     }
 }
 
 // A reading's form, if that's another word.
-fn swap_for(grammar: Grammar, sentence: [Word], at: Size, reading: Reading) -> Frozen<Entry>? {
-  form = try form_of(grammar, sentence, at, reading)
+fn swap_for(
+  grammar: Grammar,
+  sentence: [Word],
+  at: Size,
+  next: Text?,
+  reading: Reading,
+) -> Frozen<Entry>? {
+  form = try form_of(grammar, sentence, at, next, reading)
   if form.entry.word == reading.entry.word { none } else { form.entry }
 }
 
 // This is none if no rule applies, or if the rules disagree.
-fn agreed_spelling(grammar: Grammar, sentence: [Word], at: Size, reading: Reading) -> Text? {
-  claim if result is some(spelling) { calls_for(grammar, sentence, at, reading, spelling) }
+fn agreed_spelling(
+  grammar: Grammar,
+  sentence: [Word],
+  at: Size,
+  next: Text?,
+  reading: Reading,
+) -> Text? {
+  claim if result is some(spelling) { calls_for(grammar, sentence, at, next, reading, spelling) }
   claim every spelling: Text {
-    if calls_for(grammar, sentence, at, reading, spelling) { result == spelling }
+    if calls_for(grammar, sentence, at, next, reading, spelling) { result == spelling }
   }
 
-  form = try form_of(grammar, sentence, at, reading)
+  form = try form_of(grammar, sentence, at, next, reading)
   asked = grammar.rules.filter_map(rule => {
     form.entry.spelling(grammar.changes, try mutation_asked(rule, sentence, at, reading))
   })
@@ -229,13 +283,14 @@ spec fn calls_for(
   grammar: Grammar,
   sentence: [Word],
   at: Size,
+  next: Text?,
   reading: Reading,
   spelling: Str,
 ) -> Bool {
-  (any rule in grammar.rules { applies(rule, grammar, sentence, at, reading) })
+  (any rule in grammar.rules { applies(rule, grammar, sentence, at, next, reading) })
     and every rule in grammar.rules {
-      if applies(rule, grammar, sentence, at, reading) {
-        asks_for(rule, grammar, sentence, at, reading, spelling)
+      if applies(rule, grammar, sentence, at, next, reading) {
+        asks_for(rule, grammar, sentence, at, next, reading, spelling)
       }
     }
 }
@@ -247,15 +302,16 @@ spec fn asks_for(
   grammar: Grammar,
   sentence: [Word],
   at: Size,
+  next: Text?,
   reading: Reading,
   spelling: Str,
 ) -> Bool {
-  form = form_of(grammar, sentence, at, reading) else return false
+  form = form_of(grammar, sentence, at, next, reading) else return false
   if mutation_asked(rule, sentence, at, reading) is some(mutation) {
     return spelling == form.entry.spelling(grammar.changes, mutation)
   }
 
-  if word_named(rule, grammar, sentence, at, reading) is none { return false }
+  if word_named(rule, grammar, sentence, at, next, reading) is none { return false }
   if every other in grammar.rules { mutation_asked(other, sentence, at, reading) is none } {
     return spelling == form.entry.spelling(grammar.changes, reading.mutation)
   }

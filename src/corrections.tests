@@ -3,7 +3,7 @@ import ./samples
 // The suggestion for the last word.
 fn suggested(text: Str, rules_file: Str) -> Text? {
   sentence = samples.sentence(text)
-  suggest(samples.grammar_of(rules_file), sentence, sentence.size - 1)
+  suggest(samples.grammar_of(rules_file), sentence, sentence.size - 1, none)
 }
 
 const feminine = "a: expect soft on noun fem\nif -1 is article\n"
@@ -73,4 +73,42 @@ test "a swap needs every reading, and one mutation" {
 test "an expect rule matches the word as it's written, and mutates its form" {
   expect suggested("cath", garden + "a: expect soft on c-") == "ardd"
   expect suggested("cath", garden + "a: expect soft on g-") == "gardd"
+}
+
+// The words, once all the suggestions are taken.
+fn corrected(text: Str, rules_file: Str) -> Text {
+  sentence = samples.sentence(text)
+  found = suggest_all(samples.grammar_of(rules_file), sentence)
+  List.filled_by(sentence.size, at => found[at] else sentence[at].token.text).join(" ")
+}
+
+// Writes "bach" for "du", where the next word begins with these letters.
+fn small_before(letters: Str) -> Text { "w: write \"bach\" for \"du\"\nif +1 begins {letters}\n" }
+
+test "'begins' sees the next word's suggestion, or else the word as it's written" {
+  soften = "a: expect soft on noun"
+  expect corrected("du Gath", small_before("g-")) == "bach Gath"
+  expect corrected("du gath", small_before("c-")) == "du gath"
+  expect corrected("du Cath", small_before("g-") + soften) == "bach Gath"
+  expect corrected("du cath", small_before("c-") + soften) == "du gath"
+}
+
+test "other conditions still see the word as it's written" {
+  expect corrected("du cath", small_before("g-") + "if +1 is soft\na: expect soft on noun")
+    == "du gath"
+}
+
+test "'begins' never splits a letter" {
+  expect corrected("du nghath du chwaer", small_before("n-|c-")) == "du nghath du chwaer"
+  expect corrected("du nghath du chwaer", small_before("ng-|ch-")) == "bach nghath bach chwaer"
+}
+
+test "even with 'not', 'begins' needs a listed word that begins with a letter" {
+  expect corrected("du xyz du , du'r du ci du", small_before("not m-"))
+    == "du xyz du , du 'r bach ci du"
+}
+
+test "one swap can bring on the one before it, or prevent it" {
+  expect corrected("du du du bôn", small_before("b-")) == "bach bach bach bôn"
+  expect corrected("du du du du", small_before("d-")) == "bach du bach du"
 }

@@ -32,6 +32,20 @@ fn has_feature(reading: Reading, feature: Feature) -> Bool {
   }
 }
 
+// Tries a pattern of letters on one letter.
+pub fn Pattern.matches_letter(self, letter: Str) -> Bool {
+  claim result == every term in @terms {
+    term.is_negated
+      == every feature in term.choices { not (feature is :first_letter(named) and named == letter) }
+  }
+
+  @terms.all(term => term.choices.has(:first_letter(letter)) != term.is_negated)
+}
+
+pub fn Pattern.has_only_letters(self) -> Bool {
+  @terms.all(term => term.choices.all(feature => feature is :first_letter(_)))
+}
+
 // All that a pattern may name. Anything else is refused, since a typo would quietly never match.
 pub type Vocabulary { changes: read Table, word_list: read Lexicon, sets: Map<Text, List<Feature>> }
 

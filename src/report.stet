@@ -23,6 +23,7 @@ pub fn suggestions(file: Str, sentence: [Word], grammar: Grammar, edit totals: T
       + range_list(0, sentence.size).count(at => is_corrected(grammar, sentence, at))
   claim result.is_empty() == (totals.suggestions == old totals.suggestions)
 
+  suggested = corrections.suggest_all(grammar, sentence)
   var output = ""
   for at, word in sentence {
     invariant totals.suggestions
@@ -34,11 +35,12 @@ pub fn suggestions(file: Str, sentence: [Word], grammar: Grammar, edit totals: T
     totals.words += 1
     if word.is_unknown() { totals.unknown += 1 }
 
-    corrected = corrections.suggest_as_typed(grammar, sentence, at) else continue
+    corrected = suggested[at] else continue
     totals.suggestions += 1
     add_line(edit output, "{place(file, word)}: {word.token.text} -> {corrected}")
     add_line(edit output, "  {excerpt(sentence, at)}")
-    for line in explain(grammar, sentence, at) { add_line(edit output, "  {line}") }
+    next = corrections.after(suggested, at)
+    for line in explain(grammar, sentence, at, next) { add_line(edit output, "  {line}") }
   }
 
   output
@@ -47,7 +49,7 @@ pub fn suggestions(file: Str, sentence: [Word], grammar: Grammar, edit totals: T
 spec fn is_corrected(grammar: Grammar, sentence: [Word], at: Int) -> Bool {
   sentence.get(at) is some(word)
     and word.token.kind == :word
-    and corrections.suggest(grammar, sentence, at) is not none
+    and corrections.suggest_all(grammar, sentence)[at] is not none
 }
 
 fn excerpt(sentence: [Word], at: Size) -> Text {
@@ -62,18 +64,21 @@ fn excerpt(sentence: [Word], at: Size) -> Text {
 }
 
 // The rules that ask for a correction, and then those that removed a reading of this word or of a
-// neighbor that they looked at.
-fn explain(grammar: Grammar, sentence: [Word], at: Size) -> Set<Text> {
-  asking = corrections.rules_behind(grammar, sentence, at)
-  neighbors = asking
-    .flat_map(rule => rule.conditions)
-    .flat_map(condition => copy condition.words_seen(sentence, at))
+// neighbor that they looked at. If they rest on the next word's suggestion, that comes last.
+fn explain(grammar: Grammar, sentence: [Word], at: Size, next: Text?) -> Set<Text> {
+  asking = corrections.rules_behind(grammar, sentence, at, next)
+  conditions = asking.flat_map(rule => rule.conditions)
+  neighbors = conditions.flat_map(condition => copy condition.words_seen(sentence, at))
   var reasons = Set.of(asking.map(cite))
   for word in [sentence[at]] + neighbors {
     name = writing.without_invisibles(word.token.text)  // so that no two lines look the same
     for removal in word.removed {
       reasons.add("{name} is {describe_removal(removal, grammar.rules)}")
     }
+  }
+
+  if next is some(corrected) and conditions.any(condition => condition.verb == :begins) {
+    reasons.add("with {sentence[at + 1].token.text} -> {corrected}")
   }
 
   reasons

@@ -1,4 +1,5 @@
 // The editors' rules, and the file that they're written in.
+import ./alphabet { Letter }
 import ./conditions { Condition }
 import ./lexicon { Lexicon, Reading }
 import ./lines { Line }
@@ -17,10 +18,10 @@ pub data Rule {
 
 pub type Action = keep | discard | expect_mutation(Text) | write(word: Text)
 
-pub fn Rule.fits(self, sentence: [Word], at: Size) -> Bool {
-  claim result == every condition in @conditions { condition.holds(sentence, at) }
+pub fn Rule.fits(self, sentence: [Word], at: Size, next_letter: Letter? = none) -> Bool {
+  claim result == every condition in @conditions { condition.holds(sentence, at, next_letter) }
 
-  @conditions.all(condition => condition.holds(sentence, at))
+  @conditions.all(condition => condition.holds(sentence, at, next_letter))
 }
 
 // Whether the rule is against a reading, where its conditions hold.
@@ -34,7 +35,7 @@ pub spec fn Rule.rejects(self, reading: Reading) -> Bool {
 
 // A rule that asks for a correction has only conditions that are certain.
 pub spec fn Rule.never_guesses(self) -> Bool {
-  @action is :keep | :discard or every condition in @conditions { condition.certainty != :may_be }
+  @action is :keep | :discard or every condition in @conditions { condition.verb != :may_be }
 }
 
 // A rule is a heading, such as "after-fy: expect nasal on noun", and then any number of lines that
@@ -102,8 +103,12 @@ fn Rule.add_clause(edit self, line: Line, vocabulary: Vocabulary) {
   }
 
   condition = conditions.parse(line, vocabulary)
-  if @action is :expect_mutation(_) | :write(_) and condition.certainty == :may_be {
+  if @action is :expect_mutation(_) | :write(_) and condition.verb == :may_be {
     fail line.mistake("a correction can't rest on 'may be'; use 'is' or 'cannot be'")
+  }
+
+  if condition.verb == :begins and @action is not :write(_) {
+    fail line.mistake("only a 'write' rule can use 'begins'")
   }
 
   @conditions.push(condition)

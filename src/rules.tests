@@ -64,3 +64,8 @@ test "a write rule says what it's for" {
     == `1: expected a word and 'for', as in: write "yr" for "y"`
   expect mistake_in(`a: write "ci" for`) == "1: expected something to match, such as a tag"
 }
+
+test "'begins' is only for write rules" {
+  expect mistake_in("a: {each("keep", "discard", "expect soft on")} noun\nif +1 begins m-")
+    == "2: only a 'write' rule can use 'begins'"
+}
