@@ -1,4 +1,8 @@
+import random
+import ./drawn
+import ./drawn_rules
 import ./samples
+import ./tokens { Token }
 
 // The suggestion for the last word.
 fn suggested(text: Str, rules_file: Str) -> Text? {
@@ -111,4 +115,31 @@ test "even with 'not', 'begins' needs a listed word that begins with a letter" {
 test "one swap can bring on the one before it, or prevent it" {
   expect corrected("du du du bôn", small_before("b-")) == "bach bach bach bôn"
   expect corrected("du du du du", small_before("d-")) == "bach du bach du"
+}
+
+test "each 'begins' still holds when the corrected words are looked up afresh" (seed: u64) {
+  var rng = random.new(seed), language = drawn.language(edit rng)
+  language.add_forms(edit rng)
+  book = drawn_rules.rulebook(edit rng, language, has_swaps: true)
+  grammar = samples.grammar_in(language, book.file, "\n")
+  article = List.filled_by(10, _ => drawn.article(edit rng, language).text).join("\n\n")
+  tokens.each_sentence(article, written => {
+    sentence = grammar.analyze(written)
+    found = suggest_all(grammar, sentence)
+    taken = words.look_up(
+      List.filled_by(sentence.size, at => Token {
+        ..sentence[at].token,
+        text: found[at] else sentence[at].token.text,
+      }),
+      grammar.word_list,
+    )
+    for at, suggestion in found {
+      if suggestion is none { continue }
+      behind =
+        rules_behind(grammar, sentence, at, after(found, at)).flat_map(rule => rule.conditions)
+      for condition in behind.filter(condition => condition.verb == :begins) {
+        expect condition.holds(taken, at, next_letter(grammar, taken, at, none))
+      }
+    }
+  })
 }

@@ -16,6 +16,7 @@ pub table Verb | text: Str {
   may          | "may be"
   must         | "is"
   cannot       | "cannot be"
+  begins       | "begins"
 }
 
 pub data Condition { offset: Int, verb: Verb, pattern: Pattern, skipping: Pattern? }
@@ -40,7 +41,8 @@ pub fn rulebook(edit rng: Rng, language: Language, has_swaps: Bool) -> Rulebook 
     sets.push(:set("s{number}", copy members[..]))
   }
 
-  for number in 0..rng.below(9) {
+  fewest = if has_swaps { 4 } else { 0 }  // so that neighbors often both get a suggestion
+  for number in 0..fewest + rng.below(9) {
     var drawn_rule = rule(edit rng, language, sets, "r{number}", file.count("\n") + 1)
     if has_swaps and rng.chance(0.4) { drawn_rule.make_swap(edit rng, language) }
     file += drawn_rule.source()
@@ -57,7 +59,8 @@ fn rule(edit rng: Rng, language: Language, sets: [Choice], name: Str, line: Int)
   var conditions = List<Condition>()
   for _ in 0..pick(edit rng, [0, 1, 1, 1, 2, 3]) {
     offset = pick(edit rng, [-3, -2, -1, -1, 0, 1, 1, 2])
-    verb = pick(edit rng, Verb.all.filter(verb => verb != :may or action != asked))
+    verb =
+      pick(edit rng, [Verb.may, :must, :cannot].filter(verb => verb != :may or action != asked))
     has_skipping = offset != 0 and rng.chance(0.4)
     skipping = if has_skipping { some(pattern(edit rng, language, sets)) } else { none }
     conditions.push(Condition {
@@ -78,9 +81,30 @@ fn Rule.make_swap(edit self, edit rng: Rng, language: Language) {
   @action = :write(pick(edit rng, language.entries).word)
   @conditions.retain(condition => condition.verb != :may)
   @conditions.truncate(pick(edit rng, [0, 0, 1, 2]))
+  for _ in 0..pick(edit rng, [0, 1, 1, 2]) {
+    begins = Condition {
+      offset: 1,
+      verb: :begins,
+      pattern: letters(edit rng, language),
+      skipping: none,
+    }
+
+    @conditions.insert(rng.below(@conditions.size + 1), begins)
+  }
+
   if rng.chance(0.5) {
     @target = Pattern { terms: [Term { choices: [:tag("punctuation")], is_negated: true }] }
   }
+}
+
+fn letters(edit rng: Rng, language: Language) -> Pattern {
+  var terms = List<Term>()
+  for _ in 0..pick(edit rng, [1, 1, 2]) {
+    choices = rng.sample(language.letters, 1 + rng.below(6)).map(letter => Choice.letter(letter))
+    terms.push(Term { choices, is_negated: rng.chance(0.6) })
+  }
+
+  Pattern { terms }
 }
 
 fn pattern(edit rng: Rng, language: Language, sets: [Choice]) -> Pattern {

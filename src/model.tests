@@ -8,7 +8,7 @@ import ./report
 import ./samples
 import ./tokens
 
-data Word { item: Item, readings: List<Reading>, losses: List<Text> = [] }
+data Word { item: Item, readings: List<Reading>, losses: List<Text> = [], suggestion: Text? = none }
 
 // A sentence, as the rules have left it so far.
 data Model { language: Language, rules: List<Rule>, words: List<Word> }
@@ -62,8 +62,18 @@ fn Model.applies(self, rule: Rule, at: Int) -> Bool {
       :may => outcomes.has(:matched)
       :must => outcomes.all(outcome => outcome == :matched)
       :cannot => outcomes.all(outcome => outcome is :missed | :edge)
+      :begins => @begins(condition.pattern, at + 1)
     }
   })
+}
+
+fn Model.begins(self, letters: Pattern, at: Int) -> Bool {
+  word = @words.get(at) else return false
+  if word.item.is_mark or word.readings.is_empty() { return false }
+
+  spelling = unicode.lower(word.suggestion else word.item.plain)
+  as_if_listed = Reading { entry: Entry { word: spelling, tags: [] }, mutation: "radical" }
+  @language.first_letter(spelling) is not none and @takes(letters, as_if_listed)
 }
 
 fn cited(rule: Rule) -> Text {
@@ -91,8 +101,17 @@ fn Model.new(language: Language, rules: [Rule], sentence: [Item]) -> Model {
   loop {
     before = copy model.words
     model.try_each_rule()
-    if model.words == before { return model }
+    if model.words == before { break }
   }
+
+  // Each pass settles at least one more word, whichever way the suggestions depend on each other.
+  for _ in 0..sentence.size {
+    suggestions = List.filled_by(sentence.size, at => model.correction(at))
+    if suggestions == model.words.map(word => word.suggestion) { break }
+    for at, suggestion in suggestions { model.words[at].suggestion = suggestion }
+  }
+
+  model
 }
 
 // The `write` and `expect` rules that apply to a reading.
@@ -159,6 +178,11 @@ fn Model.reasons(self, at: Int) -> List<Text> {
     for loss in word.losses { reasons.push_unique("{word.item.typed()} is {loss}") }
   }
 
+  has_begins = applied.any(rule => rule.conditions.any(condition => condition.verb == :begins))
+  if has_begins and @words[at + 1].suggestion is some(right) {
+    reasons.push("with {@words[at + 1].item.typed()} -> {right}")
+  }
+
   reasons
 }
 
@@ -190,7 +214,7 @@ fn Model.print(self, edit output: Output) {
       output.readings += "  unknown\n"
     }
 
-    right = @correction(at) else continue
+    right = word.suggestion else continue
     output.totals.suggestions += 1
     output.check += "{heading} -> {right}\n  {@excerpt(at)}\n"
     for reason in @reasons(at) { output.check += "  {reason}\n" }
@@ -248,11 +272,12 @@ test "the checker agrees with the model on swaps" (seed: u64) { _ = compare(seed
 
 test "it agrees on plenty of swaps" {
   set_time_limit(120s)
-  var swaps = 0
-  for seed in 0..2_000 {
+  var swaps = 0, linked = 0
+  for seed in 0..2_500 {
     output = compare(u64(seed), has_swaps: true)
     swaps += output.check.count("\n  write-")
+    linked += output.check.count("\n  with ")
   }
 
-  expect swaps > 1_000
+  expect swaps > 1_000 and linked > 100
 }
