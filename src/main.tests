@@ -252,6 +252,34 @@ test "the Welsh grammar doesn't guess" with scenarios {
   expect_in_welsh("Y law. Ei cath.", "")
 }
 
+table Swap  | wrong: Str    | right: Str       | suggested: Str {
+  to_yng    | "yn Caerdydd" | "yng Nghaerdydd" | "yn -> yng, Caerdydd -> Nghaerdydd"
+  ym_to_yng | "ym Ngwynedd" | "yng Ngwynedd"   | "ym -> yng"
+  to_ym     | "yn Bangor"   | "ym Mangor"      | "yn -> ym, Bangor -> Mangor"
+  yng_to_ym | "yng pentref" | "ym mhentref"    | "yng -> ym, pentref -> mhentref"
+  from_ym   | "ym Llanelli" | "yn Llanelli"    | "ym -> yn"
+  from_yng  | "yng tŷ"      | "yn nhŷ"         | "yng -> yn, tŷ -> nhŷ"
+  to_yr     | "y gardd"     | "yr ardd"        | "y -> yr, gardd -> ardd"
+  from_yr   | "yr cath"     | "y gath"         | "yr -> y, cath -> gath"
+  to_ac     | "a afal"      | "ac afal"        | "a -> ac"
+  from_ac   | "ac coffi"    | "a choffi"       | "ac -> a, coffi -> choffi"
+  in_a_row  | "a yn Cymru"  | "ac yng Nghymru" | "a -> ac, yn -> yng, Cymru -> Nghymru"
+}
+
+test "the Welsh grammar chooses a word's form, and accepts its own choice" with scenarios {
+  slip = each(Swap.all)
+  expect_in_welsh("{slip.wrong}. {slip.right}.", slip.suggested)
+}
+
+test "the Welsh grammar leaves a form alone where the next letter doesn't settle it"
+    with scenarios {
+  expect_in_welsh(
+    "Ac mae. Ac roedd. Ac ni ddaeth. Ac wrth. Y Wynedd. Yr Wynedd. Y ci a aeth. A yr ysgol. "
+      + "Yn mynd. Dod yn fam.",
+    "",
+  )
+}
+
 test "no rule looks from a headline into its story, however the lines end" with scenarios {
   expect_in_welsh("Croeso i{each("\r\r", "\u{2028}\u{2028}", "\u{2029}")}Caerdydd yn ennill", "")
 }

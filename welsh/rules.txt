@@ -18,6 +18,8 @@ prep-after-motion: keep prep
   if -1 is "mynd"|"dod"|"croeso"
 and-before-noun: keep conj
   if +1 is nominal
+and-elsewhere: keep conj  # Not before "y" or "ei", where it's "a'r" or "a'i", and not "ac".
+  if +1 is adj|pronoun|prep|predicate|aspect
 
 his-before-soft: keep his
   if +1 is soft
@@ -72,8 +74,41 @@ h-after-our: expect h on noun
   because "Ein" and "eu" put h before a vowel, and change nothing else.
 
 after-and: expect aspirate on nominal
-  if -1 is "a"|"gyda"|"tri"|"chwe" not particle
+  if -1 is "a"|"ac"|"gyda"|"tri"|"chwe" not particle
   because "A" (and), "gyda", "tri" and "chwe" take the aspirate mutation.
 after-two: expect soft on nominal
   if -1 is "dau"|"dwy"|"neu"
   because "Dau", "dwy" and "neu" take the soft mutation.
+noun-after-in: expect nasal on noun  # Not after "yn", which needn't mean "in" before a noun.
+  if -1 is "ym"|"yng"
+  because "Ym" and "yng" take the nasal mutation.
+
+# Which form of the word? "Begins" sees the next word as it will be once it's corrected.
+# W can be a vowel ("yr wythnos") or a consonant ("y wal"), so it doesn't settle y/yr or a/ac.
+
+set vowel = a- e- i- o- u- y- â- ê- î- ô- û- ŵ- ŷ-
+
+in-before-ng: write "yng" for prep "yn"|"ym"
+  if +1 begins ng-
+  because "Yn" (in) is "yng" before ng.
+in-before-m: write "ym" for prep "yn"|"yng"
+  if +1 begins m-
+  because "Yn" (in) is "ym" before m.
+in-elsewhere: write "yn" for prep "ym"|"yng"
+  if +1 begins not ng-|m-
+  because "Yn" (in) only changes before ng and m.
+
+yr-before-vowel: write "yr" for "y"
+  if +1 begins vowel|h-
+  because "Y" is "yr" before a vowel or h.
+y-before-consonant: write "y" for "yr"
+  if +1 begins not vowel|h-|w-
+  because "Yr" is "y" before a consonant other than h.
+
+ac-before-vowel: write "ac" for conj "a"
+  if +1 begins vowel
+  because "A" (and) is "ac" before a vowel.
+a-before-consonant: write "a" for conj "ac"
+  if +1 begins not vowel|w-
+  if +1 cannot be "mae"|"roedd"|"ni"  # Add "fel", "mewn", "mor" and their like as you list them.
+  because "Ac" is "a" before most consonants.
