@@ -59,3 +59,10 @@ expect_text err '0 suggestions in 1 word (1 unknown)'
 awk 'BEGIN { printf "y n"; for (i = 0; i < 500000; i++) printf "\315\217"; print "ghath" }' > hidden
 expect_exit 1 timeout 30 "$PROGRAM" check "$project/welsh" hidden
 expect_text out 'ghath -> gath'
+
+# So would working out each of these suggestions again for the word before it.
+cp -R "$project/welsh" chained
+printf 'a: write "am" for "heb"\nif +1 begins a-\n' > chained/rules.txt
+awk 'BEGIN { for (i = 0; i < 200000; i++) printf "heb "; print "afal" }' > chain
+expect_exit 1 timeout 30 "$PROGRAM" check chained chain
+expect_text err '200,000 suggestions in 200,001 words (0 unknown)'
