@@ -6,8 +6,7 @@ import ./rules { Rule }
 import ./words { Word }
 import ./writing
 
-// Each word's suggestion, as it's printed. One can depend on the next, so they're made from the
-// end.
+// Each word's suggestion, as it's printed. One can depend on the next, so this works backward.
 pub fn suggest_all(grammar: Grammar, sentence: [Word]) -> List<Text?> {
   claim result.size == sentence.size
   claim every at in 0..sentence.size {
@@ -35,6 +34,14 @@ pub fn suggest(grammar: Grammar, sentence: [Word], at: Size, next: Text?) -> Tex
   claim if result is some(spelling) {
     spelling != written and every reading in word.readings {
       calls_for(grammar, sentence, at, next, reading, spelling)
+    }
+  }
+
+  // Only the first letter of a reading's form ever changes.
+  claim if result is some(spelling) {
+    every reading in word.readings {
+      form_of(grammar, sentence, at, next, reading) is some(form)
+        and spelling.ends_with(grammar.changes.stem(form.entry.word))
     }
   }
 
@@ -139,6 +146,15 @@ pub fn rules_behind(grammar: Grammar, sentence: [Word], at: Size, next: Text?) -
         == (grammar.rules.has(rule) and any reading in sentence[at].readings {
           asks_for(rule, grammar, sentence, at, next, reading, spelling)
         })
+    }
+  }
+
+  prove if suggest(grammar, sentence, at, next) is some(spelling) {
+    every rule in grammar.rules {
+      every reading in sentence[at].readings {
+        applies(rule, grammar, sentence, at, next, reading)
+          == asks_for(rule, grammar, sentence, at, next, reading, spelling)
+      }
     }
   }
 
@@ -263,6 +279,11 @@ fn agreed_spelling(
   claim if result is some(spelling) { calls_for(grammar, sentence, at, next, reading, spelling) }
   claim every spelling: Text {
     if calls_for(grammar, sentence, at, next, reading, spelling) { result == spelling }
+  }
+
+  claim if result is some(spelling) {
+    form_of(grammar, sentence, at, next, reading) is some(chosen)
+      and spelling.ends_with(grammar.changes.stem(chosen.entry.word))
   }
 
   form = try form_of(grammar, sentence, at, next, reading)

@@ -181,7 +181,15 @@ pub fn Lexicon.find(self, word: Str, tags: [Text]) -> Frozen<Entry>? {
   claim (result is none) == every entry in @entries { not entry.lists(word, tags) }
   claim if result is some(found) { @entries.has(found) and found.lists(word, tags) }
 
+  prove every entry in @entries {
+    if entry.word == word {
+      is_indexed(@by_spelling, word, Reading { entry, mutation: radical })
+    }
+  }
+
   listed = try @by_spelling.get(word)
+  prove every reading in listed { is_indexed(@by_spelling, word, reading) }
+  prove every reading in listed { @entries.has(reading.entry) }
   matching = listed.map(reading => reading.entry).filter(entry => entry.lists(word, tags))
   matching.first_where(entry => not entry.needs_capital) else matching.first()
 }
