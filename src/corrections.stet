@@ -135,6 +135,53 @@ pub proof fn swaps_or_changes_only_the_start(
   prove reading.entry.word.ends_with(stem)
 }
 
+// Each `begins` behind a suggestion is true of the sentence once all the suggestions are taken.
+pub proof fn begins_is_true_once_corrected(
+  grammar: Grammar,
+  sentence: [Word],
+  at: Size,
+  rule: Rule,
+) {
+  require at < sentence.size
+
+  spec suggested = suggest_all(grammar, sentence)
+  claim if suggested[at] is not none
+      and rules_behind(grammar, sentence, at, after(suggested, at)).has(rule) {
+    every condition in rule.conditions {
+      if condition.verb == :begins {
+        sentence.get(at + 1) is some(word)
+          and word.token.kind == :word
+          and not word.is_unknown()
+          and grammar.changes.alphabet.first_letter(
+            writing.normalize(suggested[at + 1] else word.token.text)
+          ) is some(letter)
+          and condition.pattern.matches_letter(letter)
+      }
+    }
+  }
+}
+
+// With no `write` rule, nothing is swapped, and the `expect` rules alone say how to spell a
+// reading.
+pub proof fn only_mutates_without_write_rules(
+  grammar: Grammar,
+  sentence: [Word],
+  at: Size,
+  next: Text?,
+  reading: Reading,
+  spelling: Text,
+) {
+  require every rule in grammar.rules { rule.action is not :write(_) }
+  claim swap_for(grammar, sentence, at, next, reading) is none
+  claim (agreed_spelling(grammar, sentence, at, next, reading) == spelling)
+    == ((any rule in grammar.rules { mutation_asked(rule, sentence, at, reading) is not none })
+      and every rule in grammar.rules {
+        if mutation_asked(rule, sentence, at, reading) is some(mutation) {
+          spelling == reading.entry.spelling(grammar.changes, mutation)
+        }
+      })
+}
+
 // The `write` and `expect` rules that apply to any of the word's readings.
 pub fn rules_behind(grammar: Grammar, sentence: [Word], at: Size, next: Text?) -> List<Rule> {
   require at < sentence.size
