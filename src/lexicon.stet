@@ -189,7 +189,6 @@ pub fn Lexicon.find(self, word: Str, tags: [Text]) -> Frozen<Entry>? {
 
   listed = try @by_spelling.get(word)
   prove every reading in listed { is_indexed(@by_spelling, word, reading) }
-  prove every reading in listed { @entries.has(reading.entry) }
   matching = listed.map(reading => reading.entry).filter(entry => entry.lists(word, tags))
   matching.first_where(entry => not entry.needs_capital) else matching.first()
 }

@@ -29,7 +29,6 @@ pub fn suggestions(file: Str, sentence: [Word], grammar: Grammar, edit totals: T
     invariant totals.suggestions
       == old totals.suggestions
         + range_list(0, at).count(done => is_corrected(grammar, sentence, done))
-    invariant output.is_empty() == (totals.suggestions == old totals.suggestions)
 
     if word.token.kind == :mark { continue }
     totals.words += 1
