@@ -13,11 +13,18 @@ the sample's four slips, with the rule that asks for the change and the one that
 
     sample.txt:3:7: cân -> gân
       Mae'r [cân] newydd yn dda,
-      feminine-noun (rules.txt:35): A feminine singular noun softens after the article.
+      feminine-noun (rules.txt:37): A feminine singular noun softens after the article.
       cân is not "cân" verb, by noun-after-article (rules.txt:8)
 
 The exit code is 1 if there are suggestions, 2 if a file can't be read or the grammar has a mistake,
 and otherwise 0.
+
+It has two limits:
+- An apostrophe at a word's edge is always a quotation mark, or the title *'Y Gath'* would be read as
+  "my cat". So the spoken *'y nghath* is read as *y nghath*, and wrongly corrected to *gath*.
+- Very long sentences are slow. Time grows with the square of a run of words that a rule skips or
+  settles one by one, and with the cube if both happen. With the sample grammar, 20,000 adjectives in
+  a row take about 3 seconds.
 
 ## Writing a grammar
 
@@ -63,15 +70,18 @@ hold. What follows `because` is printed with the rule.
 | `keep PATTERN` | removes the word's other readings |
 | `discard PATTERN` | removes the readings that match |
 | `expect MUTATION on PATTERN` | asks for that mutation of the readings that match, or with `radical`, for none |
+| `write "WORD" for PATTERN` | asks for WORD in place of each reading that matches, if it's listed with exactly that reading's tags, in any order |
 
 The `keep` and `discard` rules run in order, each from left to right, again and again until nothing
-changes. One that would leave a word with no reading does nothing. Then the `expect` rules are tried.
+changes. One that would leave a word with no reading does nothing. Then the `write` and `expect`
+rules are tried, which remove no reading.
 
 | Condition | When it holds |
 |-|-|
 | `if -1 is PATTERN` | all of that word's remaining readings match |
-| `if -1 may be PATTERN` | at least one does (not allowed in an `expect` rule) |
+| `if -1 may be PATTERN` | at least one does (not allowed in a `write` or `expect` rule) |
 | `if -1 cannot be PATTERN` | none does, or the sentence has no word there |
+| `if +1 begins PATTERN` | the next word begins with such a letter, once it's corrected (only in a `write` rule) |
 
 `-1` is the word before, `+2` the second after, and `0` the word itself. Add `skipping PATTERN` to
 look on past any words that match it. No condition holds of an unknown word.
@@ -85,6 +95,28 @@ A pattern is one or more of these, all of which must match. `a|b` is either, and
 | `ll-` | the listed word's first letter |
 | `soft`, `radical` | the mutation that shows in the word as it's written |
 | `resistant` | any member of a set that's defined above |
+
+### Choosing a word's form
+
+    in-ng: write "yng" for prep "yn"|"ym"
+      if +1 begins ng-
+
+With that, *yn Caerdydd* gets two suggestions, which make *yng Nghaerdydd*. The first ends with the
+line `with Caerdydd -> Nghaerdydd`, since it rests on the second.
+
+`begins` looks at the first letter of the next word's suggestion, or of that word as written if it has
+none. Other conditions see words as written. Its position is always `+1`, with no `skipping`, and its
+pattern has only letters and sets of letters. Even with `not`, it doesn't hold before an unknown word,
+a mark, the sentence's end, or a word that begins with no letter of the alphabet, such as `'r`.
+
+A reading's form is the word that its `write` rules name, or its own if none applies. If they name
+different words, nothing is suggested. Each `expect` rule that applies to the reading asks for its
+mutation of that form, so *am deg munud* can become *am ddeng munud* by one suggestion. If only `write`
+rules apply, the form takes the reading's own mutation.
+
+A swapped word is in capitals if the written word has two or more and no small letter. So it is if the
+written word is a single capital and the next is in capitals: *Y GARDD* gives *YR*, but *Y gardd* gives
+*Yr*. Otherwise it begins with a capital if the written word has one, or if it's only listed with one.
 
 ## What's proved, and what's tested
 
@@ -102,10 +134,15 @@ into fields and the article into words, and they cover runs that don't crash or 
   where its conditions hold. They always stop, and only when none can remove anything more.
 - A word never loses its last reading, and never gains one. Each that it loses is put down to a rule
   that's against it.
-- A word gets a correction exactly when, for every remaining reading, some rule asks for that new
-  spelling and no rule asks for another. An unknown word never gets one.
-- The conditions behind a correction hold whichever of the remaining readings are right.
-- A correction is the listed word, either as it is or with its first letter changed as the table says.
+- A word gets a correction exactly when, for every remaining reading, the rules agree on its form,
+  some rule asks for that new spelling of it, and no rule asks for another. An unknown word never
+  gets one.
+- Each `is` and `cannot be` behind a correction holds whichever of the remaining readings are right.
+- Each `begins` behind a correction is about a listed word, and is true of that word's first letter
+  once all the suggestions are taken.
+- A reading is only swapped for a listed word with the same tags, which a rule names.
+- A correction is the reading's form, either as it's listed or with its first letter changed as the
+  table says. With no `write` rule, that form is its own word, and the `expect` rules alone decide.
 - The rules that are picked to explain a correction are just those that ask for it. There's always one.
 - The count of suggestions goes up by one for each corrected word.
 
@@ -119,7 +156,8 @@ still the spelling that the rules asked for. If not, that spelling is printed pl
 - Which ways of typing count as the same word, what counts as a capital, and what one part of a
   pattern matches. The proofs take these from the code.
 - That a suggestion keeps the writer's capitals, and the rest of the word as it was typed.
-- The text of the report, which removals it shows behind a correction, and the exit code.
+- A swapped word's capitals, and that the word after a `begins` is still known once it's corrected.
+- The text of the report, which removals and `with` line it shows, and the exit code.
 
 src/model.tests compares both commands' reports with a separate slow model's, on thousands of random
 alphabets, tables, word lists, rules and articles. Those have every kind of line ending, broken words
