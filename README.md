@@ -24,7 +24,7 @@ It has two limits:
   "my cat". So the spoken *'y nghath* is read as *y nghath*, and wrongly corrected to *gath*.
 - Very long sentences are slow. Time grows with the square of a run of words that a rule skips or
   settles one by one, and with the cube if both happen. With the sample grammar, 20,000 adjectives in
-  a row take about 3 seconds.
+  a row take several seconds.
 
 ## Writing a grammar
 
