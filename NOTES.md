@@ -1,11 +1,10 @@
 # Notes
 
 ## Open questions about the spec
-- **Should a name keep its capital when it replaces a word that has none?** The ticket only takes
-  capitals from the article. We give it one, since it would be an unknown word without it.
-- **Should `write` swap an ending for a whole word, or the other way round?** It does if their tags
-  are the same, so `write "yr" for article` gives `'r -> yr` in `mae'r afal`. The report doesn't say
-  that a space has to be added or removed. The sample's rules name their words, and never do this.
+- **What should `--without` do to a word whose remaining readings all have the tag?** The ticket says
+  that it removes the readings with that tag, but rule 1 says that the last one never goes. We keep
+  them all, as a `discard` rule would. So a word that's only literary is still known, can still be
+  corrected, and still counts as a neighbor.
 
 ## Rules that must always hold
 1. A word never loses its last reading.
@@ -17,6 +16,8 @@
 6. The rules are applied until none can remove anything more, and that always comes to an end.
 7. Each `begins` behind a suggestion is true of the text once all the suggestions are taken.
 8. A grammar with no `write` rule gives the same reports as it did before there were such rules.
+9. Without `--without`, every report is as it was before there was such an option.
+10. Each reading that `--without` removes has the tag that it's put down to.
 
 ## Other rules that a user would notice
 - A correction only rests on what's certain of the neighbors too, so `ei cath` is left alone while
@@ -50,5 +51,8 @@
 - The names of tags, mutations, sets and rules are compared exactly, so `Fixed` isn't `fixed`.
 - A grammar's file can't be a link that leads out of its folder.
 - A rule that names a tag, word, letter or mutation that the other files lack is a mistake.
-- A run stops at the first mistake in the grammar, or the first article that it can't read.
+- `--without` only takes `fixed` or `punctuation` if a line of the word list has it, though a rule
+  may always name them.
+- A run stops at the first mistake in the grammar, or else the first unlisted tag of a `--without`,
+  or else the first article that it can't read.
 - `check` ends with a count of suggestions, words and unknown words, on standard error.

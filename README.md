@@ -118,6 +118,9 @@ A swapped word is in capitals if the written word has two or more and no small l
 written word is a single capital and the next is in capitals: *Y GARDD* gives *YR*, but *Y gardd* gives
 *Yr*. Otherwise it begins with a capital if the written word has one, or if it's only listed with one.
 
+A `write` rule may swap an ending for a whole word, or the reverse, as `write "yr" for article` does in
+*mae'r afal*. The report only says `'r -> yr`, so the writer then has to mend the space.
+
 ## What's proved, and what's tested
 
 These are proved for every grammar and sentence. The proofs begin once the files have been split
