@@ -1,7 +1,7 @@
 // Runs the rules that keep or discard readings.
 import ./lexicon { Reading }
 import ./rules { Rule }
-import ./words { Removal, Word, is_narrowed }
+import ./words { Cause, Removal, Word, is_narrowed }
 
 // Tries each rule in order on each word from left to right, and starts again until nothing changes.
 pub fn run(all_rules: [Rule], edit sentence: List<Word>) {
@@ -84,7 +84,7 @@ inline fn try_rule(
 
   rule = all_rules[rule_index]
   if not can_remove(rule, sentence, at) { return false }
-  sentence[at].remove(rule.target, matching: rule.action == :discard, rule_index: rule_index)
+  sentence[at].remove(rule.target, matching: rule.action == :discard, cause: :rule(rule_index))
   true
 }
 
@@ -105,8 +105,9 @@ spec fn is_after_try(rule: Rule, rule_index: Size, at: Size, before: [Word], now
   lost = word.readings.filter(reading => rule.rejects(reading))
   if lost.is_empty() or kept.is_empty() or not rule.fits(before, at) { return now == before }
 
+  cause = Cause.rule(rule_index)
   now[at].readings == kept
-    and now[at].removed == word.removed + lost.map(reading => Removal { reading, rule_index })
+    and now[at].removed == word.removed + lost.map(reading => Removal { reading, cause })
     and now[at].token == word.token
     and every other in 0..now.size { other == at or now[other] == before[other] }
 }
@@ -163,7 +164,8 @@ spec fn is_accounted_for(all_rules: [Rule], before: [Word], now: [Word]) -> Bool
 // The reading has gone, and the rule that's named for it is against it.
 pub spec fn is_true_of(word: Word, removal: Removal, all_rules: [Rule]) -> Bool {
   not word.readings.has(removal.reading)
-    and all_rules.get(removal.rule_index) is some(rule)
+    and removal.cause is :rule(index)
+    and all_rules.get(index) is some(rule)
     and rule.rejects(removal.reading)
 }
 

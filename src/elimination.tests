@@ -37,6 +37,6 @@ test "a rule about mutations removes nothing" {
 test "a word remembers which rule removed a reading" {
   var sentence = samples.sentence("cân")
   run(samples.rules_of("a: discard adj\nb: keep noun"), edit sentence)
-  expect sentence[0].removed.map(removal => (removal.reading.describe(), removal.rule_index))
-    == [(`"cân" verb`, 1)]
+  expect sentence[0].removed.map(removal => (removal.reading.describe(), removal.cause))
+    == [(`"cân" verb`, :rule(1))]
 }

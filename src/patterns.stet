@@ -11,6 +11,10 @@ pub data Term { choices: List<Feature>, is_negated: Bool }
 
 pub data Pattern { terms: List<Term> }
 
+pub fn Pattern.of_tag(tag: Str) -> Pattern {
+  Pattern { terms: [Term { choices: [:tag(tag)], is_negated: false }] }
+}
+
 pub fn Pattern.matches(self, reading: Reading) -> Bool {
   claim result == every term in @terms {
     if term.is_negated {

@@ -62,7 +62,7 @@ fn excerpt(sentence: [Word], at: Size) -> Text {
   text
 }
 
-// The rules that ask for a correction, and then those that removed a reading of this word or of a
+// The rules that ask for a correction, and then whatever removed a reading of this word or of a
 // neighbor that they looked at. If they rest on the next word's suggestion, that comes last.
 fn explain(grammar: Grammar, sentence: [Word], at: Size, next: Text?) -> Set<Text> {
   asking = corrections.rules_behind(grammar, sentence, at, next)
@@ -100,7 +100,12 @@ pub fn readings(file: Str, sentence: [Word], all_rules: [Rule]) -> Text {
 }
 
 fn describe_removal(removal: Removal, all_rules: [Rule]) -> Text {
-  "not {removal.reading.describe()}, by {cite(all_rules[removal.rule_index])}"
+  cause = match removal.cause {
+    :rule(index) => cite(all_rules[index])
+    :without(tag) => "--without {tag}"
+  }
+
+  "not {removal.reading.describe()}, by {cause}"
 }
 
 fn cite(rule: Rule) -> Text {

@@ -13,7 +13,10 @@ pub type Word {
   // A word that has lost a reading still has one.
   claim if @removed.size > 0 { @readings.size > 0 }
 
-pub data Removal { reading: Reading, rule_index: Size }
+pub data Removal { reading: Reading, cause: Cause }
+
+// What removed a reading: one of the rules, or the option --without.
+pub type Cause = rule(index: Size) | without(tag: Text)
 
 pub fn Word.is_unknown(self) -> Bool { @readings.is_empty() }
 
@@ -22,17 +25,17 @@ pub spec fn Word.has_had(self, reading: Reading) -> Bool {
 }
 
 // Removes the readings that match the pattern, or the ones that don't.
-pub fn Word.remove(edit self, pattern: Pattern, matching: Bool, rule_index: Size) {
+pub fn Word.remove(edit self, pattern: Pattern, matching: Bool, cause: Cause) {
   proved require any reading in @readings { pattern.matches(reading) != matching }
   claim @readings == (old @readings).filter(reading => pattern.matches(reading) != matching)
   claim @removed
     == old @removed
       + (old @readings)
         .filter(reading => pattern.matches(reading) == matching)
-        .map(reading => Removal { reading, rule_index })
+        .map(reading => Removal { reading, cause })
 
   for reading in @readings {
-    if pattern.matches(reading) == matching { @removed.push(Removal { reading, rule_index }) }
+    if pattern.matches(reading) == matching { @removed.push(Removal { reading, cause }) }
   }
 
   @readings.retain(reading => pattern.matches(reading) != matching)
