@@ -4,6 +4,7 @@ import ./lexicon { Lexicon, Reading }
 import ./mutations { Table }
 import ./rules { Rule }
 import ./tokens { Token }
+import ./without
 import ./words { Word }
 
 pub type Grammar {
@@ -26,13 +27,13 @@ pub fn Grammar.new(
   Grammar { changes, word_list, rules: all_rules }
 }
 
-// The words of a sentence, with the readings that the rules leave them.
-pub fn Grammar.analyze(self, written: [Token]) -> List<Word> {
+// The words of a sentence, with the readings that --without and then the rules leave them.
+pub fn Grammar.analyze(self, written: [Token], unwanted_tags: [Text] = []) -> List<Word> {
   claim elimination.is_after_run(@rules, words.look_up(written, @word_list), result)
   claim every rule in @rules { elimination.is_spent(rule, result) }
   claim every word in result { is_faithful(word, self) }
 
-  var sentence = words.look_up(written, @word_list)
+  var sentence = without.apply(unwanted_tags, words.look_up(written, @word_list))
   elimination.run(@rules, edit sentence)
   sentence
 }

@@ -22,7 +22,7 @@ pub type Lexicon {
   pub readonly entries: ProofOnly<List<Frozen<Entry>>> = proof_only([]),
   pub readonly changes: ProofOnly<Table>,
   by_spelling: Index = Map(),
-  tags: Set<Text>,
+  tags: Set<Text> = Set(),
 }
   // The index has all that the entries and the table allow, and nothing else.
   claim every spelling: Text {
@@ -77,7 +77,7 @@ pub fn parse(source: Str, changes: Table) -> Lexicon {
       and every at, line in lines.split(source) { describes(line, result.entries[at], changes) }
   }
 
-  var lexicon = Lexicon { changes: proof_only(changes), tags: Set.of([fixed_tag, punctuation_tag]) }
+  var lexicon = Lexicon { changes: proof_only(changes) }
   for line in lines.split(source) { lexicon.add(Frozen.of(parse_entry(line, changes)), changes) }
   lexicon
 }
@@ -168,7 +168,13 @@ pub fn Lexicon.readings(self, written: Str) -> List<Reading> {
   listed.filter(reading => not reading.entry.needs_capital or writing.has_capital(written))
 }
 
-pub fn Lexicon.has_tag(self, tag: Str) -> Bool { @tags.has(tag) }
+// Whether a rule may name this tag.
+pub fn Lexicon.has_tag(self, tag: Str) -> Bool {
+  tag == fixed_tag or tag == punctuation_tag or @lists_tag(tag)
+}
+
+// Whether a line of the list has this tag.
+pub fn Lexicon.lists_tag(self, tag: Str) -> Bool { @tags.has(tag) }
 
 // Whether a line of the list has this word, which is already normalized.
 pub fn Lexicon.has_word(self, word: Str) -> Bool {

@@ -12,6 +12,7 @@ import ./rules
 import ./tokens { Token }
 
 // Checks the initial mutations in Welsh articles against the editors' own rules.
+// Both commands take --without TAG, which leaves out the readings that have that tag.
 type Command =
   | check(Inputs)     // suggest corrections, with the rules behind them
   | readings(Inputs)  // show how each word is read
@@ -19,10 +20,14 @@ type Command =
 data Inputs {
   grammar: cli.File,         // the folder with alphabet.txt, mutations.txt, words.txt and rules.txt
   articles: List<cli.File>,  // plain text in UTF-8; standard input if there are none
+  without: List<Text>,       // first remove the readings with this tag, unless a word has no others
 }
 
 Command is cli.Cli
-Inputs is cli.Cli { grammar as "GRAMMAR", articles as "ARTICLE" }
+
+Inputs is cli.Cli {
+  grammar as "GRAMMAR", articles as "ARTICLE", without as "--without TAG"
+}
 
 type BadInput { message: Text }
 
@@ -50,6 +55,12 @@ fn load_grammar(folder: cli.File) -> Grammar {
   Grammar(changes, word_list, all_rules)
 }
 
+fn refuse_unlisted(tags: [Text], grammar: Grammar) {
+  if tags.first_where(tag => not grammar.word_list.lists_tag(tag)) is some(unlisted) {
+    fail BadInput { message: "--without: no line of the word list has the tag '{unlisted}'" }
+  }
+}
+
 // Passes on each article's name and text.
 fn each_article(articles: [cli.File], handle: fn(Str, Str) fails io.Error) {
   if articles.is_empty() { handle("stdin", decode("stdin", io.read_stdin())) }
@@ -66,9 +77,10 @@ fn print_each_sentence(articles: [cli.File], describe: fn(Str, [Token]) -> Text)
 
 fn check(inputs: Inputs) -> u8 {
   grammar = load_grammar(inputs.grammar)
+  refuse_unlisted(inputs.without, grammar)
   var totals = report.Totals {}
   print_each_sentence(inputs.articles, (name, sentence) => {
-    report.suggestions(name, grammar.analyze(sentence), grammar, edit totals)
+    report.suggestions(name, grammar.analyze(sentence, inputs.without), grammar, edit totals)
   })
 
   code: u8 = if totals.suggestions > 0 { suggestions_code } else { 0 }
@@ -77,8 +89,9 @@ fn check(inputs: Inputs) -> u8 {
 
 fn show_readings(inputs: Inputs) -> u8 {
   grammar = load_grammar(inputs.grammar)
+  refuse_unlisted(inputs.without, grammar)
   print_each_sentence(inputs.articles, (name, sentence) => {
-    report.readings(name, grammar.analyze(sentence), grammar.rules)
+    report.readings(name, grammar.analyze(sentence, inputs.without), grammar.rules)
   })
 
   0

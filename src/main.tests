@@ -559,3 +559,191 @@ test "a mistake in a write rule or a 'begins' is reported with its line" with sc
       == refusal("cy/rules.txt:5: only a 'write' rule can use 'begins'")
   })
 }
+
+// A grammar that serves both the news pages and the poetry page.
+const literary_words = """
+  dwy number
+  y article fixed
+  a conj fixed
+  a particle literary fixed
+  ac conj fixed
+  cân noun fem
+  cân verb literary
+  tâl noun masc
+  tâl verb literary
+  tâl noun rare literary
+  tâl adj rare
+  glas noun masc
+  glas adj
+  glas verb literary
+  mawr adj
+  afal noun masc
+  """
+
+const literary_rules = """
+  after-article: keep noun
+    if -1 is article
+  after-noun: keep adj
+    if -1 is noun
+  verse: keep literary
+    if -1 is particle
+  after-two: expect soft on noun
+    if -1 is "dwy"
+    because "Dwy" takes the soft mutation.
+  feminine-adjective: expect soft on adj
+    if -1 is noun fem
+  and-vowel: write "ac" for "a"
+    if +1 begins a-
+  """
+
+fn with_literary(scene: fn()) {
+  with_swaps(() => {
+    write_file("cy/words.txt", literary_words)
+    write_file("cy/rules.txt", literary_rules)
+    scene()
+  })
+}
+
+test "--without uncovers a slip that a literary reading hid" with scenarios {
+  with_literary(() => {
+    expect run_command("check cy", input: "dwy cân. cân mawr. a afal.\n")
+      == CommandResult { stderr: "0 suggestions in 6 words (0 unknown)\n" }
+
+    stdout = """
+      stdin:1:5: cân -> gân
+        dwy [cân].
+        after-two (rules.txt:7): "Dwy" takes the soft mutation.
+        cân is not "cân" verb literary, by --without literary
+
+      """
+    stderr = "1 suggestion in 4 words (0 unknown)\n"
+    expect run_command("check --without literary cy", input: "dwy cân. dwy gân.\n")
+      == CommandResult { exit_code: 1, stdout, stderr }
+  })
+}
+
+test "--without acts in every article, and on neighbors too" with scenarios {
+  with_literary(() => {
+    write_file("one.txt", "cân glas.\n")
+    write_file("two.txt", "a afal.\n")
+    stdout = """
+      one.txt:1:5: glas -> las
+        cân [glas].
+        feminine-adjective (rules.txt:10)
+        glas is not "glas" verb literary, by --without literary
+        glas is not "glas" noun masc, by after-noun (rules.txt:3)
+        cân is not "cân" verb literary, by --without literary
+      two.txt:1:1: a -> ac
+        [a] afal.
+        and-vowel (rules.txt:12)
+        a is not "a" particle literary fixed, by --without literary
+
+      """
+    stderr = "2 suggestions in 4 words (0 unknown)\n"
+    expect run_command("check --without literary cy one.txt two.txt")
+      == CommandResult { exit_code: 1, stdout, stderr }
+  })
+}
+
+test "readings shows what --without removed before what a rule did" with scenarios {
+  with_literary(() => {
+    stdout = """
+      stdin:1:1: y
+        "y" article fixed
+      stdin:1:3: tâl
+        "tâl" noun masc
+        not "tâl" verb literary, by --without literary
+        not "tâl" noun rare literary, by --without literary
+        not "tâl" adj rare, by after-article (rules.txt:1)
+      stdin:1:7: xyz
+        unknown
+
+      """
+    expect run_command("readings --without literary cy", input: "y tâl xyz.\n")
+      == CommandResult { stdout }
+  })
+}
+
+test "repeating a --without changes nothing" with scenarios {
+  with_literary(() => {
+    stdout = """
+      stdin:1:1: tâl
+        "tâl" noun masc
+        not "tâl" noun rare literary, by --without rare
+        not "tâl" adj rare, by --without rare
+        not "tâl" verb literary, by --without literary
+
+      """
+    options = "--without rare --without literary" + each("", " --without rare")
+    expect run_command("readings {options} cy", input: "tâl\n") == CommandResult { stdout }
+  })
+}
+
+test "each --without acts in the order given" with scenarios {
+  with_literary(() => {
+    stdout = """
+      stdin:1:1: tâl
+        "tâl" noun masc
+        not "tâl" verb literary, by --without literary
+        not "tâl" noun rare literary, by --without literary
+        not "tâl" adj rare, by --without rare
+      stdin:1:6: a
+        "a" conj fixed
+        not "a" particle literary fixed, by --without literary
+      stdin:1:8: cân
+        "cân" noun fem
+        not "cân" verb literary, by --without literary
+
+      """
+    expect run_command("readings --without literary --without rare cy", input: "tâl. a cân\n")
+      == CommandResult { stdout }
+  })
+}
+
+test "a word that's only literary is still known, corrected and looked at" with scenarios {
+  with_literary(() => {
+    write_file("cy/words.txt", literary_words + "\nbun noun fem literary")
+    stdout = """
+      stdin:1:5: bun -> fun
+        dwy [bun] mawr
+        after-two (rules.txt:7): "Dwy" takes the soft mutation.
+      stdin:1:9: mawr -> fawr
+        dwy bun [mawr]
+        feminine-adjective (rules.txt:10)
+
+      """
+    stderr = "2 suggestions in 3 words (0 unknown)\n"
+    expect run_command("check --without literary cy", input: "dwy bun mawr")
+      == CommandResult { exit_code: 1, stdout, stderr }
+  })
+}
+
+test "--without refuses a tag that's on no line of the word list" with scenarios {
+  with_literary(() => {
+    tag = each("Rare", "punctuation", "soft", "rare|verb")
+    command = "{each("check", "readings")} --without literary --without {tag} cy"
+    expect run_command(command, input: each("dwy cân\n", ""))
+      == refusal("--without: no line of the word list has the tag '{tag}'")
+  })
+}
+
+test "a rule may always name a built-in tag, but --without only if it's listed" with scenarios {
+  with_tool(() => {
+    tag = each("fixed", "punctuation")
+    write_file("cy/rules.txt", "a: discard {tag}")
+    write_file("cy/words.txt", "ci noun")
+    expect run_command("check cy in").exit_code == 0
+    expect run_command("check --without {tag} cy in")
+      == refusal("--without: no line of the word list has the tag '{tag}'")
+
+    write_file("cy/words.txt", "ci noun {tag}")
+    expect run_command("check --without {tag} cy in").exit_code == 0
+  })
+}
+
+test "the help describes --without" with scenarios {
+  with_tool(() => {
+    help = run_command(each("--help", "check --help", "readings --help"))
+    expect help.stdout.contains("--without TAG")
+  })
+}
