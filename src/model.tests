@@ -80,6 +80,15 @@ fn cited(rule: Rule) -> Text {
   "{rule.name} (rules.txt:{rule.line})" + (rule.reason.map(reason => ": {reason}") else "")
 }
 
+fn Model.leave_out(edit self, tag: Text) {
+  for edit word in @words {
+    tagged = word.readings.filter(reading => reading.entry.tags.has(tag))
+    if tagged == word.readings { continue }
+    for lost in tagged { word.losses.push("not {lost.shown()}, by --without {tag}") }
+    word.readings.retain(reading => not tagged.has(reading))
+  }
+}
+
 fn Model.try_each_rule(edit self) {
   for rule in @rules.filter(rule => rule.action is :keep | :discard) {
     for at in 0..@words.size {
@@ -95,9 +104,10 @@ fn Model.try_each_rule(edit self) {
   }
 }
 
-fn Model.new(language: Language, rules: [Rule], sentence: [Item]) -> Model {
+fn Model.new(language: Language, rules: [Rule], without: [Text], sentence: [Item]) -> Model {
   words = sentence.map(item => Word { item, readings: language.readings(item) })
   var model = Model { language, rules, words }
+  for tag in without { model.leave_out(tag) }
   loop {
     before = copy model.words
     model.try_each_rule()
@@ -221,11 +231,11 @@ fn Model.print(self, edit output: Output) {
   }
 }
 
-fn real_output(language: Language, rules_file: Str, article: Article) -> Output {
+fn real_output(language: Language, rules_file: Str, without: [Text], article: Article) -> Output {
   grammar = samples.grammar_in(language, rules_file, article.line_end)
   var output = Output {}
   tokens.each_sentence(article.text, written => {
-    sentence = grammar.analyze(written)
+    sentence = grammar.analyze(written, without)
     output.readings += drawn.visible(report.readings("in", sentence, grammar.rules))
     output.check += drawn.visible(report.suggestions("in", sentence, grammar, edit output.totals))
   })
@@ -234,18 +244,22 @@ fn real_output(language: Language, rules_file: Str, article: Article) -> Output 
 }
 
 // Returns what both printed.
-fn compare(seed: u64, has_swaps: Bool = false) -> Output {
+fn compare(seed: u64, has_swaps: Bool = false, tag_count: Size = 0) -> Output {
   var rng = random.new(seed), expected = Output {}
   var language = drawn.language(edit rng)
   if has_swaps { language.add_forms(edit rng) }
   book = drawn_rules.rulebook(edit rng, language, has_swaps)
   article = drawn.article(edit rng, language)
-  for sentence in article.sentences { Model(language, book.rules, sentence).print(edit expected) }
+  tags = language.entries.flat_map(entry => entry.tags)
+  without = List.filled_by(tag_count, _ => drawn.pick(edit rng, tags))
+  for sentence in article.sentences {
+    Model(language, book.rules, without, sentence).print(edit expected)
+  }
 
-  found = real_output(language, book.file, article)
+  found = real_output(language, book.file, without, article)
   if found != expected {
     files = [language.alphabet_file(), language.mutations_file(), language.words_file(), book.file]
-    Console.print("{files.join("\n")}\n{article.text}")
+    Console.print("{files.join("\n")}\nwithout {without}\n{article.text}")
   }
 
   expect found == expected
@@ -280,4 +294,26 @@ test "it agrees on plenty of swaps" {
   }
 
   expect swaps > 1_000 and linked > 100
+}
+
+type TagCount = Int where 1 <= it <= 5
+
+test "the checker agrees with the model on --without" (
+  seed: u64,
+  has_swaps: Bool,
+  count: TagCount,
+) {
+  _ = compare(seed, has_swaps, count)
+}
+
+test "it agrees on plenty of readings that are left out" {
+  set_time_limit(120s)
+  var left_out = 0, explained = 0
+  for seed in 0..1_500 {
+    output = compare(u64(seed), has_swaps: seed % 2 == 0, tag_count: 1 + seed % 3)
+    left_out += output.readings.count("by --without")
+    explained += output.check.count("by --without")
+  }
+
+  expect left_out > 3_000 and explained > 300
 }

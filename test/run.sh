@@ -41,6 +41,13 @@ awk '{ text = text $0 "\n" } END { for (i = 0; i < 10000; i++) print text }' \
 expect_exit 1 "$PROGRAM" check large year
 expect_text err '40,000 suggestions in 300,000 words (10,000 unknown)'
 
+# The same, with a literary reading that hides one of the sample's slips until it's left out.
+echo 'cân noun masc literary' >> large/words.txt
+expect_exit 1 "$PROGRAM" check large "$project/sample.txt"
+expect_text err '3 suggestions in 30 words (1 unknown)'
+expect_exit 1 "$PROGRAM" check --without literary large year
+expect_text err '40,000 suggestions in 300,000 words (10,000 unknown)'
+
 # Trying each of these apostrophes as the start of an ending would take minutes.
 awk 'BEGIN { for (i = 0; i < 1000000; i++) printf "a\047" }' > apostrophes
 expect_exit 0 timeout 30 "$PROGRAM" check "$project/welsh" apostrophes
