@@ -151,22 +151,23 @@ pub spec fn is_after_run(all_rules: [Rule], before: [Word], now: [Word]) -> Bool
   any rounds: Rounds { is_after_rounds(all_rules, rounds.count, before, now) }
 }
 
-// No reading vanishes without a record, and no new record is false.
+// No reading vanishes without a record, and each new record names a rule and is true.
 spec fn is_accounted_for(all_rules: [Rule], before: [Word], now: [Word]) -> Bool {
   now.size == before.size and every at in 0..now.size {
     (every reading: Reading { now[at].has_had(reading) == before[at].has_had(reading) })
       and every removal in now[at].removed {
-        before[at].removed.has(removal) or is_true_of(now[at], removal, all_rules)
+        before[at].removed.has(removal)
+          or (removal.cause is :rule(_) and is_true_of(now[at], removal, all_rules))
       }
   }
 }
 
-// The reading has gone, and the rule that's named for it is against it.
+// The reading has gone, and it's put down to a rule that's against it or to a tag that it has.
 pub spec fn is_true_of(word: Word, removal: Removal, all_rules: [Rule]) -> Bool {
-  not word.readings.has(removal.reading)
-    and removal.cause is :rule(index)
-    and all_rules.get(index) is some(rule)
-    and rule.rejects(removal.reading)
+  not word.readings.has(removal.reading) and match removal.cause {
+    :rule(index) => all_rules.get(index) is some(rule) and rule.rejects(removal.reading)
+    :without(tag) => removal.reading.entry.tags.has(tag)
+  }
 }
 
 // Wherever the rule's conditions hold, it matches either all of a word's readings or none of them.

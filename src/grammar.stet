@@ -29,9 +29,19 @@ pub fn Grammar.new(
 
 // The words of a sentence, with the readings that --without and then the rules leave them.
 pub fn Grammar.analyze(self, written: [Token], unwanted_tags: [Text] = []) -> List<Word> {
-  claim elimination.is_after_run(@rules, words.look_up(written, @word_list), result)
+  claim elimination.is_after_run(
+    @rules,
+    without.apply(unwanted_tags, words.look_up(written, @word_list)),
+    result,
+  )
+
+  claim if unwanted_tags.is_empty() {
+    elimination.is_after_run(@rules, words.look_up(written, @word_list), result)
+  }
+
   claim every rule in @rules { elimination.is_spent(rule, result) }
   claim every word in result { is_faithful(word, self) }
+  claim every word in result { without.is_obeyed(unwanted_tags, word) }
 
   var sentence = without.apply(unwanted_tags, words.look_up(written, @word_list))
   elimination.run(@rules, edit sentence)
@@ -39,7 +49,7 @@ pub fn Grammar.analyze(self, written: [Token], unwanted_tags: [Text] = []) -> Li
 }
 
 // A listed word is never left without a reading, and no other word is given one. Each reading that
-// a word could have is either kept, or put down to a rule that's against it.
+// a word could have is either kept, or put down to a rule that's against it or a tag that it has.
 pub spec fn is_faithful(word: Word, grammar: Grammar) -> Bool {
   opaque
 

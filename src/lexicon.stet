@@ -31,6 +31,9 @@ pub type Lexicon {
         == (@entries.has(reading.entry) and reading.is_spelled(spelling, @changes))
     }
   }
+  claim every tag: Text {
+    @tags.has(tag) == any entry in @entries { entry.tags.has(tag) }
+  }
 
 spec fn is_indexed(by_spelling: Index, spelling: Str, reading: Reading) -> Bool {
   by_spelling.get(spelling) is some(listed) and listed.has(reading)
@@ -174,7 +177,11 @@ pub fn Lexicon.has_tag(self, tag: Str) -> Bool {
 }
 
 // Whether a line of the list has this tag.
-pub fn Lexicon.lists_tag(self, tag: Str) -> Bool { @tags.has(tag) }
+pub fn Lexicon.lists_tag(self, tag: Str) -> Bool {
+  claim result == any entry in @entries { entry.tags.has(tag) }
+
+  @tags.has(tag)
+}
 
 // Whether a line of the list has this word, which is already normalized.
 pub fn Lexicon.has_word(self, word: Str) -> Bool {
