@@ -16,8 +16,8 @@ the sample's four slips, with the rule that asks for the change and the one that
       feminine-noun (rules.txt:37): A feminine singular noun softens after the article.
       cân is not "cân" verb, by noun-after-article (rules.txt:8)
 
-The exit code is 1 if there are suggestions, 2 if a file can't be read or the grammar has a mistake,
-and otherwise 0.
+The exit code is 1 if there are suggestions, 2 if a file can't be read or the grammar or command line
+has a mistake, and otherwise 0.
 
 It has two limits:
 - An apostrophe at a word's edge is always a quotation mark, or the title *'Y Gath'* would be read as
@@ -25,6 +25,24 @@ It has two limits:
 - Very long sentences are slow. Time grows with the square of a run of words that a rule skips or
   settles one by one, and with the cube if both happen. With the sample grammar, 20,000 adjectives in
   a row take several seconds.
+
+## Leaving readings out
+
+One word list can serve both the news and the poetry page. If it has `cân verb literary` beside the
+noun, that verb hides the slip in *dwy cân*. So both commands take `--without TAG`:
+
+    tmp/main check --without literary our-grammar news.txt
+
+It removes the readings that have the tag, in every article, before any rule is tried. The rules work
+on what's left, for neighbors too, and may still name the tag. Both reports show these removals where
+they'd show a rule's, and before the word's others:
+
+    cân is not "cân" verb literary, by --without literary
+
+A word never loses its last reading, so if all that it has left have the tag, it keeps them all.
+
+You can give the option several times. They act in that order, and repeating a tag changes nothing.
+Tags are compared exactly. One that's on no line of the word list is a mistake, and no report is printed.
 
 ## Writing a grammar
 
@@ -133,10 +151,12 @@ into fields and the article into words, and they cover runs that don't crash or 
 - A pattern combines its parts as described above, and a condition means what the table above says.
   With `skipping`, `may be` needs a match under some choice of the neighbors' readings, and the
   others have to hold under every choice.
+- Before any rule, each `--without` in turn removes just the readings that have its tag, unless the
+  word has no others. A repeated one removes nothing. With none, the rules start from every reading.
 - The rules run in the order given above. Each removes just the readings that it's against, and only
   where its conditions hold. They always stop, and only when none can remove anything more.
 - A word never loses its last reading, and never gains one. Each that it loses is put down to a rule
-  that's against it.
+  that's against it, or to a tag that it has and that `--without` was given.
 - A word gets a correction exactly when, for every remaining reading, the rules agree on its form,
   some rule asks for that new spelling of it, and no rule asks for another. An unknown word never
   gets one.
@@ -160,8 +180,9 @@ still the spelling that the rules asked for. If not, that spelling is printed pl
   pattern matches. The proofs take these from the code.
 - That a suggestion keeps the writer's capitals, and the rest of the word as it was typed.
 - A swapped word's capitals, and that the word after a `begins` is still known once it's corrected.
+- Reading `--without` from the command line, using it for every article, and refusing an unlisted tag.
 - The text of the report, which removals and `with` line it shows, and the exit code.
 
 src/model.tests compares both commands' reports with a separate slow model's, on thousands of random
-alphabets, tables, word lists, rules and articles. Those have every kind of line ending, broken words
-and invisible characters. test/run.sh runs the built tool on large inputs.
+alphabets, tables, word lists, rules, options and articles. Those have every kind of line ending,
+broken words and invisible characters. test/run.sh runs the built tool on large inputs.
