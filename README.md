@@ -141,43 +141,54 @@ A `write` rule may swap an ending for a whole word, or the reverse, as `write "y
 
 ## What's proved, and what's tested
 
-These are proved for every grammar and sentence. The proofs begin once the files have been split
-into fields and the article into words, and they cover runs that don't crash or run out of memory.
+These are proved for every grammar and sentence, in runs that don't crash or run out of memory. They're
+about the grammar and the words as the program has read them. Reading the files and printing the report
+are mostly only tested, as the last list says.
+
+**Finding readings**
 - A word starts with every reading that the word list and the table allow, and no others. It's only
   split at an ending if it's unknown as a whole.
 - A word's first letter is the longest in the alphabet that it begins with. A mutation changes that
   letter as the table says, unless the word is `fixed` or nothing would be left of it.
 - In reading a row of the table, no cell but `(drop)` is taken to drop the letter.
-- A pattern combines its parts as described above, and a condition means what the table above says.
-  With `skipping`, `may be` needs a match under some choice of the neighbors' readings, and the
-  others have to hold under every choice.
+
+**Removing readings**
+- A pattern combines its parts as described above, and `is`, `may be` and `cannot be` hold just when
+  the table of conditions says. With `skipping`, `may be` needs a match under some choice of the
+  neighbors' readings, and the other two have to hold under every choice.
 - Before any rule, each `--without` in turn removes just the readings that have its tag, unless the
-  word has no others. A repeated one removes nothing. With none, the rules start from every reading.
-- The rules run in the order given above. Each removes just the readings that it's against, and only
-  where its conditions hold. They always stop, and only when none can remove anything more.
-- A word never loses its last reading, and never gains one. Each that it loses is put down to a rule
-  that's against it, or to a tag that it has and that `--without` was given.
-- A word gets a correction exactly when, for every remaining reading, the rules agree on its form,
-  some rule asks for that new spelling of it, and no rule asks for another. An unknown word never
-  gets one.
+  word has no others. Repeating a tag removes nothing more. If the option isn't given, the rules start
+  from every reading.
+- The `keep` and `discard` rules run in the order given above. Each removes just the readings that its
+  action says, and only where its conditions hold. They always stop, and only when none can remove
+  anything more.
+- A word never loses its last reading, and never gains a reading. Each one that it loses is put down
+  to a rule that rejects it, or to a `--without` tag that it has.
+
+**Suggesting corrections**
+- A word gets a correction exactly when every remaining reading calls for the same new spelling. A
+  reading calls for a spelling if some `write` or `expect` rule applies to it, and all that apply agree
+  on the word and on that spelling. An unknown word never gets a correction.
 - Each `is` and `cannot be` behind a correction holds whichever of the remaining readings are right.
 - Each `begins` behind a correction is about a listed word, and is true of that word's first letter
-  once all the suggestions are taken.
+  once all the suggestions are taken. That a `begins` holds whenever it should, so that no swap is
+  missed, is only tested.
 - A reading is only swapped for a listed word with the same tags, which a rule names.
-- A correction is the reading's form, either as it's listed or with its first letter changed as the
-  table says. With no `write` rule, that form is its own word, and the `expect` rules alone decide.
+- A correction is the reading's own word or the one swapped in, either as it's listed or with its first
+  letter changed as the table says. With no `write` rule, nothing is swapped, and the `expect` rules
+  alone decide.
 - The rules that are picked to explain a correction are just those that ask for it. There's always one.
 - The count of suggestions goes up by one for each corrected word.
 
-**Checked on every call:** once a suggestion has been given the writer's capitals and accents, it's
-still the spelling that the rules asked for. If not, that spelling is printed plain.
+**Checked on every call:** giving a suggestion the writer's capitals and accents doesn't make it another
+word. If it would, the plain spelling is used. This check comes before printing, and doesn't cover it.
 
 **Only tested:**
-- The rest of reading the alphabet, the table and the rules, and splitting any of the four files into
-  lines and fields. Nothing proves that a good file is accepted.
+- Splitting the four files into lines and fields, and reading the alphabet, the rules with their sets,
+  and the table, apart from `(drop)`. Nothing proves that a good file is accepted.
 - Splitting an article into sentences and words, joining a broken word, and where an ending begins.
-- Which ways of typing count as the same word, what counts as a capital, and what one part of a
-  pattern matches. The proofs take these from the code.
+- Which ways of typing count as the same word, what counts as a capital, that a mark has the tag
+  `punctuation`, and what one part of a pattern matches. The proofs take these from the code.
 - That a suggestion keeps the writer's capitals, and the rest of the word as it was typed.
 - A swapped word's capitals, and that the word after a `begins` is still known once it's corrected.
 - Reading `--without` from the command line, using it for every article, and refusing an unlisted tag.
