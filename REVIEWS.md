@@ -51,3 +51,62 @@ README.md said that each condition is proved to mean what its table says, and th
 exactly when the rules call for it. For `begins`, it isn't proved that it holds whenever it should. In a
 scratch copy where it never held before a corrected word, as it must in *yn Caerdydd*, all 107 claims
 were still proved, though the tests failed. README.md now names that gap.
+
+## 2027-01-08, at 812cf51
+
+A second look at the same code, where the review above didn't go. Three small bugs, worst first.
+
+### Bug: part of a link is "corrected" if the link wraps at a hyphen
+- **Input:** `printf 'https://papur.cymru/stori-\nnewydd?tud=a yn\n' | tmp/main check welsh`.
+- **Right answer:** no suggestion, as when the link is on one line. NOTES.md says that a word that ends
+  its line with a hyphen goes on in the next, and that an address is one word and is left alone.
+- **What it did:** it printed `stdin:2:12: a -> ac`, which would break the link, and exited with 1.
+  With `newydd#tref da` as the second line, it takes *tref* for a noun and suggests `da -> dda`.
+
+### Bug: a name is refused if its accent is typed as a separate character
+- **Input:** in a copy of welsh/, `printf 'ar-o\314\202l-y: keep noun\n  if -1 is article\n' >> rules.txt`,
+  and then check *y cath*. That's the name *ar-ôl-y*, with `o` and U+0302 for `ô`.
+- **Right answer:** `cath -> gath`, as when `ô` is one character. NOTES.md says that it doesn't matter
+  how accents were typed. Names are compared exactly, but this one is only written once.
+- **What it did:** it exited with 2, saying `'ar-ôl-y' can't be a name; use letters and digits, joined
+  by hyphens`, which is just what the editor sees there. A tag such as `llên` is refused in the same way.
+
+### Bug: `#` doesn't start a comment unless it begins the line or follows a space
+- **Input:** add `desg noun fem# desk` to words.txt, and check *y desg*.
+- **Right answer:** `desg -> ddesg`. README.md says that `#` starts a comment, and neither it nor
+  NOTES.md asks for a space.
+- **What it did:** it exited with 2, saying `'fem#' can't be a name`. In a rule, the line
+  `because See this.# private remark` is accepted, and the remark is printed in the report.
+
+### For the owner to decide
+These follow the written rules, or are left open by them. Each was seen with welsh/ or a copy of it.
+- **Some slips in a grammar change the answers with no warning.**
+  - A phrase in the word list is read as its first word, with the rest as tags. Add `yn ôl prep fixed`,
+    and *yn Nghaerdydd* no longer gets `yng`.
+  - If only a rule's heading is commented out, its conditions join the rule above. Put `#` before
+    `after-his:`, and *fy cath* no longer gets `nghath`.
+- **A headline can get a small letter.** *I FANGOR A I'R DREF* gets `A -> Ac`, not `AC`, since the next
+  word is taken to be the single capital *I*.
+- **A label or an abbreviation is read as a word.** *tîm A yn* gets `A -> Ac`, and *Dewi Jones AC
+  Bangor* gets `AC -> A`.
+- **The sample grammar gives some wrong Welsh.** The correct *y ferch na ddaeth* gets `na -> dda`, and
+  *ac na* gets `ac -> a`, since *na* isn't listed. *dod yn mam* gets `yn -> ym`, not `mam -> fam`.
+- **A slip is missed after a stand-in apostrophe, or inside emphasis:** `Mae´r cath`, `y *cath*`.
+- **The cubic case that README.md names can be slow at 1,000 words.** Add `keep adj` with `if +1 is adj`,
+  and `discard noun` with `if -1 may be verb skipping adj`. Then *glas* 1,000 times before *da* takes
+  9 s, and 2,000 times over a minute. No real sentence looks like that.
+- **A very large set is slow to load.** One of 10,000 words that 20 rules name takes 3 s, and one of
+  30,000 takes 29 s.
+
+### What else was tried, with nothing wrong
+- 100,000 random sentences of the sample's words. They got the same 39,804 suggestions, apart from how
+  those were typed, in capitals, with separate accents, curly apostrophes, no-break spaces or soft
+  hyphens, all on one line, and with a word on each line. The same text twice gave them twice.
+- Taking all those suggestions, and checking again. 129 sentences needed a second round (*ym da*, *yn
+  da*, *yn dda*), and none a third.
+- File and folder names with spaces, line breaks, a leading `-` or bytes that aren't UTF-8; `.` and `..`
+  as the grammar; closed standard streams; and 3,000 articles with only 64 open files allowed.
+- The largest positions in a condition, and an empty rules.txt.
+- A pasted 10 MB image, a word broken over 500,000 lines, 400,000 accents on one letter, 3 million
+  dashes, and 800,000 words with no full stop each took under 4 s. The dashes took 1.5 GB of memory.
+  5.6 million words on one line took 9 s.
