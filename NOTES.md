@@ -1,10 +1,7 @@
 # Notes
 
 ## Open questions about the spec
-- **What should `--without` do to a word whose remaining readings all have the tag?** The ticket says
-  that it removes the readings with that tag, but rule 1 says that the last one never goes. We keep
-  them all, as a `discard` rule would. So a word that's only literary is still known, can still be
-  corrected, and still counts as a neighbor.
+None.
 
 ## Rules that must always hold
 1. A word never loses its last reading.
@@ -51,6 +48,8 @@
 - The names of tags, mutations, sets and rules are compared exactly, so `Fixed` isn't `fixed`.
 - A grammar's file can't be a link that leads out of its folder.
 - A rule that names a tag, word, letter or mutation that the other files lack is a mistake.
+- A word that keeps its readings because they all have the tag of a `--without` is still known, can
+  still be corrected, and still counts as a neighbor.
 - `--without` only takes `fixed` or `punctuation` if a line of the word list has it, though a rule
   may always name them.
 - A run stops at the first mistake in the grammar, or else the first unlisted tag of a `--without`,
