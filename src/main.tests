@@ -747,3 +747,70 @@ test "the help describes --without" with scenarios {
     expect help.stdout.contains("--without TAG")
   })
 }
+
+// A grammar for trying text that was pasted from mail or the web.
+const pasted_words = """
+  y article fixed
+  'r article fixed
+  a conj fixed
+  ac conj fixed
+  yn prep fixed
+  yng prep fixed
+  i prep fixed
+  cath noun fem
+  tref noun fem
+  da adj
+  Caerdydd place
+  """
+
+const pasted_rules = """
+  feminine-noun: expect soft on noun fem
+    if -1 is article
+  feminine-adjective: expect soft on adj
+    if -1 is noun fem
+  after-in: expect nasal on place
+    if -1 is "yn"|"yng"
+  and-vowel: write "ac" for "a"
+    if +1 begins i-|y-
+  in-ng: write "yng" for "yn"
+    if +1 begins ng-
+  """
+
+fn with_pasted(scene: fn()) {
+  with_tool(() => {
+    write_file("cy/words.txt", pasted_words)
+    write_file("cy/rules.txt", pasted_rules)
+    scene()
+  })
+}
+
+test "no part of a link that wraps at a hyphen is corrected" with scenarios {
+  with_pasted(() => {
+    link = "https://papur.cymru/stori-\nnewydd"
+    stdout = """
+      stdin:2:19: cath -> gath
+        https://papur.cymru/stori-newydd?tud=a yn y [cath].
+        feminine-noun (rules.txt:1)
+
+      """
+    stderr = "1 suggestion in 6 words (2 unknown)\n"
+    expect run_command("check cy", input: "{link}?tud=a yn y cath.\n{link}#tref da.\n")
+      == CommandResult { exit_code: 1, stdout, stderr }
+  })
+}
+
+test "an address is one word, whichever of its lines has the @" with scenarios {
+  with_pasted(() => {
+    stdout = """
+      stdin:1:1: i
+        "i" prep fixed
+      stdin:1:3: tref+post-y-papur@bro.cymru
+        unknown
+      stdin:3:17: yn
+        "yn" prep fixed
+
+      """
+    expect run_command("readings cy", input: "i tref+post-\n  y-\npapur@bro.cymru yn\n")
+      == CommandResult { stdout }
+  })
+}
