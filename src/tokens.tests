@@ -1,3 +1,6 @@
+import random { Rng }
+import ./drawn
+
 // Each sentence, with a space between its tokens.
 fn sentences(article: Str) -> List<Text> {
   var found = List<Text>()
@@ -84,5 +87,61 @@ test "any address is one word, without the marks around it" (
     address = typed(before) + middle + typed(after)
     expect sentences("at ({address}), y—{address}—ci. Un,dau")
       == ["at ( {address} ) , y — {address} — ci .", "Un , dau"]
+  }
+}
+
+fn tokens_of(article: Str) -> List<Token> {
+  var found = List<Token>()
+  each_sentence(article, sentence => found.extend(sentence))
+  found
+}
+
+// One line of words, addresses and marks, with a hyphen of any kind beside any of them.
+fn jumble(edit rng: Rng) -> Text {
+  var text = ""
+  for _ in 0..rng.below(40) {
+    text += match rng.below(10) {
+      0..=3 => drawn.pick<Text>(edit rng, ["a", "tŷ", "w\u{302}", "7"])
+      4..=6 => drawn.pick<Text>(edit rng, ["-", "\u{2010}", "\u{2011}", "\u{ad}"])
+      7 => "{Char(drawn.pick(edit rng, address_marks.bytes))}"
+      else => drawn.pick<Text>(edit rng, [" ", " ", "/", "@", ".", "’", "—", "\u{200b}"])
+    }
+  }
+
+  text
+}
+
+// Breaks a line after some of the hyphens that are inside its words. Also gives the line and
+// column to which each character has moved.
+fn wrap(edit rng: Rng, unwrapped: Str) -> (Text, List<(Int, Int)>) {
+  whole = tokens_of(unwrapped)
+  var text = "", moved = List<(Int, Int)>(), line = "", number = 1
+  for at, char in unwrapped.char_list() {
+    line.push_char(char)
+    moved.push((number, line.char_count()))
+    can_break = char is '-' | '\u{2010}' | '\u{2011}' | '\u{ad}'
+      and whole.any(token => 0 <= at + 1 - token.column < token.text.char_count() - 1)
+      and not drawn.visible(line).is_blank()
+    if can_break and rng.chance(0.7) {
+      text += line + drawn.pick<Text>(edit rng, ["", " ", "\u{200b}\t"]) + drawn.line_end(edit rng)
+      line = drawn.pick<Text>(edit rng, ["", "  ", "\u{2060}"])
+      number += 1
+    }
+  }
+
+  (text + line, moved)
+}
+
+// How a token reads, wherever it stands.
+fn Token.as_read(self) -> (Text, Kind, Bool) { (drawn.visible(@text), @kind, @follows_space) }
+
+test "wrapping at hyphens moves a text's words and marks, and changes none" (seed: u64) {
+  var rng = random.new(seed)
+  for _ in 0..20 {
+    unwrapped = jumble(edit rng)
+    (wrapped, moved) = wrap(edit rng, unwrapped)
+    expect tokens_of(wrapped).map(token => (token.as_read(), (token.line, token.column)))
+      == tokens_of(unwrapped).map(token => (token.as_read(), moved[token.column - 1]))
+    expect sentences(wrapped).map(drawn.visible) == sentences(unwrapped).map(drawn.visible)
   }
 }
