@@ -1,7 +1,11 @@
 # Notes
 
 ## Open questions about the spec
-None.
+- **Does an address go on if the line after its hyphen starts with one of its marks,** as with
+  `papur.cymru/stori-` above `?tud=a`? No word starts that line, which would leave two unknown halves
+  and then an `a` to correct. But rule 11 asks for the same corrections as on one line, so we join the
+  lines wherever the hyphen would be inside a word on one line. So `Rhondd-` above `(post@bro.cymru)`
+  is one unknown word too, and not two.
 
 ## Rules that must always hold
 1. A word never loses its last reading.
@@ -15,6 +19,8 @@ None.
 8. A grammar with no `write` rule gives the same reports as it did before there were such rules.
 9. Without `--without`, every report is as it was before there was such an option.
 10. Each reading that `--without` removes has the tag that it's put down to.
+11. Text that's wrapped at a hyphen inside a word or an address gets the same corrections as it does
+    on one line.
 
 ## Other rules that a user would notice
 - A correction only rests on what's certain of the neighbors too, so `ei cath` is left alone while
@@ -38,8 +44,9 @@ None.
 - A tag that's repeated on a line of the word list counts once.
 - Letters that are joined by one `-`, `.` or `_` are one word. So are letters that are joined by any
   ASCII marks, if `@` or `/` is among those, so addresses are left alone.
-- A word that ends its line with a hyphen goes on in the word that starts the next. The hyphen stays
-  unless it's a soft one, so `pêl-` and `droed` make `pêl-droed`, and `cath-` and `od` are unknown.
+- Where a word goes on in the next line after a hyphen, the text has the same words as on one line,
+  and each is reported at the line and column where it starts. The hyphen stays unless it's a soft
+  one, so `pêl-` and `droed` make `pêl-droed`, and `cath-` and `od` are unknown.
   If no word starts the next line, the first half is unknown.
 - A word with an apostrophe is only split if it's unknown as a whole and its ending is listed.
 - If `skipping` meets a word that only may match, `is` and `cannot be` have to hold whether or not

@@ -19,9 +19,12 @@ the sample's four slips, with the rule that asks for the change and the one that
 The exit code is 1 if there are suggestions, 2 if a file can't be read or the grammar or command line
 has a mistake, and otherwise 0.
 
-It has two limits:
+It has these limits:
 - An apostrophe at a word's edge is always a quotation mark, or the title *'Y Gath'* would be read as
   "my cat". So the spoken *'y nghath* is read as *y nghath*, and wrongly corrected to *gath*.
+- A link or a mail address is left alone, even if it wraps at its hyphens. One that's broken anywhere
+  else, or has a blank line or a quoted mail's `> ` after the hyphen, stays in pieces, and a piece may
+  be wrongly corrected.
 - Very long sentences are slow. Time grows with the square of a run of words that a rule skips or
   settles one by one, and with the cube if both happen. With the sample grammar, 20,000 adjectives in
   a row take several seconds.

@@ -19,18 +19,22 @@ pub type Kind = word | mark
 // A sentence ends at its closing mark, a blank line or a paragraph separator, but not at a single
 // line break, since paragraphs may be wrapped.
 pub fn each_sentence<E>(article: Str, handle: fn([Token]) fails E) {
-  var sentence = List<Token>(), line = 0
+  var sentence = List<Token>(), passage = Passage {}, number = 0
   for paragraph in article.split_text(writing.paragraph_separator) {
-    for text in writing.split_lines(paragraph) {
-      line += 1
-      var found = split_line(text, line)
-      if found.is_empty() { finish(edit sentence, handle) }
-      join_broken_word(edit sentence, edit found)
-      for token in take found {
+    texts = writing.split_lines(paragraph)
+    for at, text in texts {
+      number += 1
+      line = passage.add_line(text, number)
+      if line.hyphen is not none and at < texts.size - 1 { continue }
+
+      for token in take passage.tokens() {
         is_last = token.text is "." | "!" | "?" | "…"
         sentence.push(token)
         if is_last { finish(edit sentence, handle) }
       }
+
+      passage = Passage {}
+      if line.is_blank() { finish(edit sentence, handle) }
     }
 
     finish(edit sentence, handle)
@@ -38,32 +42,16 @@ pub fn each_sentence<E>(article: Str, handle: fn([Token]) fails E) {
 }
 
 fn finish<E>(edit sentence: List<Token>, handle: fn([Token]) fails E) {
-  // Half a word that wasn't joined shows its soft hyphen, so that it isn't taken for a whole one.
-  for edit token in sentence {
-    if token.text.strip_suffix(writing.soft_hyphen) is some(half) { token.text = "{half}-" }
-  }
-
   if not sentence.is_empty() { handle(sentence) }
   sentence.clear()
 }
 
-// If the sentence so far ends in half a word, moves the next line's first word onto it.
-fn join_broken_word(edit sentence: List<Token>, edit next_line: List<Token>) {
-  edit half = sentence.last() else return
-  if not (half.is_half_a_word() and next_line.first()?.kind == :word) { return }
-
-  rest = next_line.remove(0)
-  half.wraps.push(Wrap { at: half.text.size, line: rest.line, column: rest.column })
-  half.text += rest.text
-}
-
-fn Token.is_half_a_word(self) -> Bool {
-  has_hyphen = not unicode.split_suffix_where(@text, writing.is_hyphen).1.is_empty()
-  @kind == :word and (has_hyphen or @text.ends_with(writing.soft_hyphen))
-}
-
 // Whether an article could have this text as one of its words.
-pub fn is_one_word(text: Str) -> Bool { split_line(text, 1) is [only] and only.kind == :word }
+pub fn is_one_word(text: Str) -> Bool {
+  var passage = Passage {}
+  _ = passage.add_line(text, 1)
+  passage.tokens() is [only] and only.kind == :word
+}
 
 // Cuts a word in two at a byte offset, as "i'r" is cut into "i" and "'r".
 pub fn Token.split_at(self, at: Size) -> (Token, Token) {
@@ -84,51 +72,100 @@ pub fn Token.split_at(self, at: Size) -> (Token, Token) {
   (Token { ..self, text: @text[..at], wraps: before }, ending)
 }
 
+// A line of an article, or several that are read as one, since all but the last end in a hyphen.
 // Only the characters that show decide where a token ends. Its text keeps the others inside it.
-fn split_line(source: Str, line: Int) -> List<Token> {
-  (written, margin) =
-    unicode.split_suffix_where(source, char => char.is_space() or writing.is_invisible(char))
-  typed = written.char_list()
-  var places = List<Size>()
-  for place, char in typed {
-    if not writing.is_invisible(char) { places.push(place) }
-  }
-
-  chars = places.map(place => typed[place])
-  spans(chars).map(((start, end)) => {
-    var text = ""
-    for char in typed[places[start]..places[end - 1] + 1] { text.push_char(char) }
-    if end == chars.size and is_word_char(chars[end - 1]) and has_soft_break(margin) {
-      text += writing.soft_hyphen
-    }
-
-    kind: Kind = if is_word_char(chars[start]) { :word } else { :mark }
-    follows_space = start == 0 or chars[start - 1].is_space()
-    Token { text, kind, line, column: places[start] + 1, follows_space }
-  })
+type Passage {
+  typed: List<Char> = [],  // without each line's indent and margin
+  shown: List<Char> = [],
+  places: List<Size> = [],  // where each that's shown was typed
+  lines: List<Line> = [],
 }
 
-// Whether a soft hyphen comes before any space, in what follows a line's last word.
+// Its start and end count the characters that its passage shows.
+data Line { number: Int, indent: Size, start: Size, end: Size, hyphen: Hyphen? }
+
+type Hyphen = hard | soft
+
+fn Line.is_blank(self) -> Bool { @start == @end }
+
+fn Passage.add_line(edit self, source: Str, number: Int) -> Line {
+  (indent, rest) = unicode.split_prefix_where(source, looks_blank)
+  (written, margin) = unicode.split_suffix_where(rest, looks_blank)
+  start = @shown.size
+  for char in written.chars {
+    if not writing.is_invisible(char) {
+      @shown.push(char)
+      @places.push(@typed.size)
+    }
+
+    @typed.push(char)
+  }
+
+  var line = Line { number, indent: indent.char_count(), start, end: @shown.size, hyphen: none }
+  if @shown[start..].last() is some(last) and writing.is_hyphen(last) {
+    line.hyphen = :hard
+  } else if has_soft_break(margin) {
+    line.hyphen = :soft
+  }
+
+  @lines.push(line)
+  line
+}
+
+fn looks_blank(char: Char) -> Bool { char.is_space() or writing.is_invisible(char) }
+
+// Whether a soft hyphen comes before any space, in a line's margin.
 fn has_soft_break(margin: Str) -> Bool {
   unicode.split_prefix_where(margin, writing.is_invisible).0.contains(writing.soft_hyphen)
 }
 
-// Where each word and mark of a line starts and ends.
-fn spans(chars: [Char]) -> List<(Int, Int)> {
+fn Passage.tokens(self) -> List<Token> { @spans().map(((start, end)) => @token(start, end)) }
+
+fn Passage.token(self, start: Int, end: Int) -> Token {
+  lines = @lines[@line_index(start)..@line_index(end - 1) + 1]
+  var text = "", wraps = List<Wrap>()
+  for line in lines {
+    if line.start > start {
+      wraps.push(Wrap { at: text.size, line: line.number, column: line.indent + 1 })
+    }
+
+    for char in @typed[@places[max(start, line.start)]..@places[min(end, line.end) - 1] + 1] {
+      text.push_char(char)
+    }
+
+    if line.hyphen == :soft and line.end < end { text += writing.soft_hyphen }
+  }
+
+  (first, last) = (lines[0], lines[lines.size - 1])
+  kind: Kind = if is_word_char(@shown[start]) { :word } else { :mark }
+
+  // Half a word shows its soft hyphen, so that it isn't taken for a whole one.
+  if kind == :word and last.hyphen == :soft and last.end == end { text += "-" }
+
+  column = first.indent + @places[start] - @places[first.start] + 1
+  follows_space = start == first.start or @shown[start - 1].is_space()
+  Token { text, kind, line: first.number, column, follows_space, wraps }
+}
+
+// Which of the lines shows a character.
+fn Passage.line_index(self, at: Int) -> Int { @lines.partition_point(line => line.end <= at) }
+
+// Where each word and mark starts and ends.
+fn Passage.spans(self) -> List<(Int, Int)> {
   var found = List<(Int, Int)>(), at = 0, run_end = 0
-  while at < chars.size {
+  while at < @shown.size {
     var end = at + 1
-    if is_word_char(chars[at]) {
-      end = word_end(chars, at)
+    if is_word_char(@shown[at]) {
+      end = @word_end(at)
 
       // An address stays in one piece, so that no part of it is "corrected". A run is tried once.
       if at >= run_end {
-        run_end = unspaced_end(chars, at)
-        if chars[at..run_end].any(char => char is '@' | '/') { end = word_end(chars, run_end - 1) }
+        run_end = unspaced_end(@shown, at)
+        if @shown[at..run_end].any(char => char is '@' | '/') { end = @word_end(run_end - 1) }
       }
     }
 
-    if not chars[at].is_space() { found.push((at, end)) }
+    if not @shown[at].is_space() { found.push((at, end)) }
     at = end
   }
 
@@ -149,19 +186,18 @@ fn unspaced_end(chars: [Char], start: Int) -> Int {
   end
 }
 
-fn word_end(chars: [Char], start: Int) -> Int {
-  for at in start + 1..chars.size {
-    if is_word_char(chars[at]) { continue }
-    goes_on = match chars.get(at + 1) {
-      some(next) => is_joiner(chars[at]) and is_word_char(next)
-      // Half a word keeps its hyphen, so that the "cath-" of "cathod" isn't taken for "cath".
-      none => writing.is_hyphen(chars[at])
-    }
+fn Passage.word_end(self, start: Int) -> Int {
+  for at in start + 1..@shown.size {
+    char = @shown[at]
+    if is_word_char(char) { continue }
+    if is_joiner(char) and @shown.get(at + 1) is some(next) and is_word_char(next) { continue }
 
-    if not goes_on { return at }
+    // Half a word keeps its hyphen, so that the "cath-" of "cathod" isn't taken for "cath".
+    is_half = writing.is_hyphen(char) and @lines[@line_index(at)].end == at + 1
+    return if is_half { at + 1 } else { at }
   }
 
-  chars.size
+  @shown.size
 }
 
 fn is_word_char(char: Char) -> Bool {

@@ -31,12 +31,24 @@ test "a word that's broken over two lines is one word, and keeps its hyphen" {
   expect sentences("cath-\n(od) cath-\n\nod") == ["cath- ( od ) cath-", "od"]
 }
 
+test "an address goes on after any of its hyphens, even one that's beside a mark" {
+  wrapped = each("p.cymru/a--\nb", "p.cymru/-\nb", "p.cymru/a-\n?b=c", "a-\n@b", "a/\u{ad}\nb")
+  expect sentences("at {wrapped}, y") == ["at {wrapped.replace("\n", "")} , y"]
+}
+
+test "an address that's broken anywhere else stays in pieces" {
+  expect sentences("p.cymru/\ntud=a") == ["p.cymru / tud = a"]
+  expect sentences("p.cymru/a\ntud=a") == ["p.cymru/a tud = a"]
+  expect sentences("> p.cymru/a-\n> tud=a") == ["> p.cymru/a- > tud = a"]
+  expect sentences("p.cymru/a-{each("\n\n", "\u{2029}")}tud=a") == ["p.cymru/a-", "tud = a"]
+}
+
 test "marks and phrases aren't words" {
   expect not is_one_word(each("", ",", "dau air", "ayb.", "'r"))
 }
 
 test "each half of a split word knows its column" {
-  (head, ending) = split_line("  tŷ’r", 1)[0].split_at(3)
+  (head, ending) = tokens_of("  tŷ’r")[0].split_at(3)
   expect (head.text, head.column, head.follows_space) == ("tŷ", 3, true)
   expect (ending.text, ending.column, ending.follows_space) == ("’r", 5, false)
 }

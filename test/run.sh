@@ -62,6 +62,11 @@ awk 'BEGIN { for (i = 0; i < 1000000; i++) print "a-" }' > broken
 expect_exit 0 timeout 30 "$PROGRAM" check "$project/welsh" broken
 expect_text err '0 suggestions in 1 word (1 unknown)'
 
+# So would looking for an address again on each line, when only the last has its @.
+awk 'BEGIN { for (i = 0; i < 500000; i++) print "a+a-"; print "a@b" }' > address
+expect_exit 0 timeout 30 "$PROGRAM" check "$project/welsh" address
+expect_text err '0 suggestions in 1 word (1 unknown)'
+
 # So would trying each of these invisible characters as the end of a word's first letter.
 awk 'BEGIN { printf "y n"; for (i = 0; i < 500000; i++) printf "\315\217"; print "ghath" }' > hidden
 expect_exit 1 timeout 30 "$PROGRAM" check "$project/welsh" hidden
