@@ -814,3 +814,37 @@ test "an address is one word, whichever of its lines has the @" with scenarios {
       == CommandResult { stdout }
   })
 }
+
+test "half a word isn't corrected after a mark or a blank line" with scenarios {
+  with_pasted(() => {
+    write_file("one.txt", "> y Rhondd-\n> a i Fangor.\ny Rhondd-\n\na i'r cath. Rhondd-\n")
+    write_file("two.txt", "a i\n")
+    stdout = """
+      one.txt:5:7: cath -> gath
+        a i'r [cath].
+        feminine-noun (rules.txt:1)
+      two.txt:1:1: a -> ac
+        [a] i
+        and-vowel (rules.txt:7)
+
+      """
+    stderr = "2 suggestions in 14 words (6 unknown)\n"
+    expect run_command("check cy one.txt two.txt") == CommandResult { exit_code: 1, stdout, stderr }
+  })
+}
+
+test "a second half is shown as unknown, and isn't split at an ending" with scenarios {
+  with_pasted(() => {
+    stdout = """
+      stdin:1:1: Rhondd-
+        unknown
+      stdin:2:3: a'r
+        unknown
+      stdin:2:7: dref
+        "tref" noun fem soft
+
+      """
+    expect run_command("readings cy", input: "Rhondd\u{ad}\n> a'r dref\n")
+      == CommandResult { stdout }
+  })
+}
