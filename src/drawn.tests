@@ -22,6 +22,7 @@ pub data Item {
   line: Int,
   column: Int,
   follows_space: Bool,
+  is_half: Bool = false,  // of a word whose halves are apart
 }
 
 pub data Article {
@@ -157,6 +158,7 @@ pub fn article(edit rng: Rng, language: Language) -> Article {
   for _ in 0..1 + rng.below(3) {
     drawn.sentences.push([])
     for _ in 0..1 + rng.below(7) {
+      if rng.chance(0.04) { drawn.add_halves(edit rng, language) }
       drawn.add_word(edit rng, language)
       if rng.chance(0.1) {
         drawn.add(edit rng, pick(edit rng, [",", ";"]), is_mark: true)
@@ -176,7 +178,34 @@ pub fn article(edit rng: Rng, language: Language) -> Article {
   drawn
 }
 
-fn Article.add_word(edit self, edit rng: Rng, language: Language) {
+// A word that's broken once or twice, with marks or blank lines in each break. Each part looks like
+// a word.
+fn Article.add_halves(edit self, edit rng: Rng, language: Language) {
+  for _ in 0..1 + rng.below(2) {
+    @add_word(edit rng, language, is_half: true)
+    @last_item().plain += "-"
+    @write(edit rng, pick(edit rng, ["-\n", "- \n", "\u{ad}\n"]))
+    for _ in 0..1 + rng.below(3) {
+      gap: Text = pick(edit rng, [">", ">", "(", "“", "!", "\n", " \n", "\u{2029}"])
+      is_mark = not unicode.trim(gap).is_empty()
+      if is_mark { @add(edit rng, gap, is_mark: true) } else { @write(edit rng, gap) }
+      if (gap == "!" or not is_mark) and not @sentences[@sentences.size - 1].is_empty() {
+        @sentences.push([])
+      }
+
+      if rng.chance(0.5) { @write(edit rng, " ") }
+    }
+  }
+
+  @add_word(edit rng, language, is_half: true)
+  @write(edit rng, " ")
+}
+
+fn Article.last_item(self) -> edit Item {
+  @sentences[@sentences.size - 1].last() else panic("the sentence has begun")
+}
+
+fn Article.add_word(edit self, edit rng: Rng, language: Language, is_half: Bool = false) {
   listed = pick(edit rng, language.entries.filter(entry => entry.word != "'r")).word
   mutation = pick(edit rng, language.mutations)
   plain: Text = match rng.below(12) {
@@ -189,12 +218,14 @@ fn Article.add_word(edit self, edit rng: Rng, language: Language) {
   if style == :headline and plain.char_count() == 1 { style = :capital }
   if not rng.chance(0.15) {
     @add(edit rng, plain, style)
-  } else if language.entries.any(entry => entry.word == "'r") {
+  } else if not is_half and language.entries.any(entry => entry.word == "'r") {
     @add(edit rng, plain, style)
     @add(edit rng, "'r")
   } else {
     @add(edit rng, plain + "'r", style)
   }
+
+  @last_item().is_half = is_half
 }
 
 fn Article.add(edit self, edit rng: Rng, plain: Str, style: Style = :lower, is_mark: Bool = false) {
@@ -269,6 +300,7 @@ pub fn Language.spelled(self, entry: Entry, mutation: Str) -> Text {
 
 // Tries every line of the word list under every mutation.
 pub fn Language.readings(self, item: Item) -> List<Reading> {
+  if item.is_half { return [] }
   if item.is_mark {
     return [
       Reading { entry: Entry { word: item.plain, tags: ["punctuation"] }, mutation: "radical" },
