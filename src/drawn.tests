@@ -185,14 +185,14 @@ fn Article.add_halves(edit self, edit rng: Rng, language: Language) {
     @add_word(edit rng, language, is_half: true)
     @last_item().plain += "-"
     @write(edit rng, pick(edit rng, ["-\n", "- \n", "\u{ad}\n"]))
+    var is_line_blank = true
     for _ in 0..1 + rng.below(3) {
       gap: Text = pick(edit rng, [">", ">", "(", "“", "!", "\n", " \n", "\u{2029}"])
       is_mark = not unicode.trim(gap).is_empty()
       if is_mark { @add(edit rng, gap, is_mark: true) } else { @write(edit rng, gap) }
-      if (gap == "!" or not is_mark) and not @sentences[@sentences.size - 1].is_empty() {
-        @sentences.push([])
-      }
-
+      ends_sentence = gap is "!" | "\u{2029}" or (is_line_blank and not is_mark)
+      if ends_sentence and not @sentences[@sentences.size - 1].is_empty() { @sentences.push([]) }
+      is_line_blank = not is_mark
       if rng.chance(0.5) { @write(edit rng, " ") }
     }
   }
