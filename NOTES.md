@@ -47,7 +47,9 @@
 - Where a word goes on in the next line after a hyphen, the text has the same words as on one line,
   and each is reported at the line and column where it starts. The hyphen stays unless it's a soft
   one, so `pêl-` and `droed` make `pêl-droed`, and `cath-` and `od` are unknown.
-  If no word starts the next line, the first half is unknown.
+- If a line ends in half a word that doesn't go on at the start of the next, that half is unknown. So
+  is the same article's next word, whatever marks or blank lines come first. Each is shown and counted
+  like any unknown word, and neither is split at an ending.
 - A word with an apostrophe is only split if it's unknown as a whole and its ending is listed.
 - If `skipping` meets a word that only may match, `is` and `cannot be` have to hold whether or not
   it's skipped, and `may be` one way or the other. An unknown word is never skipped.

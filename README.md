@@ -25,6 +25,9 @@ It has these limits:
 - A link or a mail address is left alone, even if it wraps at its hyphens. One that's broken anywhere
   else, or has a blank line or a quoted mail's `> ` after the hyphen, stays in pieces, and a piece may
   be wrongly corrected.
+- If a line ends in half a word and no word starts the next, as in quoted mail, both that half and the
+  article's next word are unknown. So a writer who ends a line with a hyphen for a dash may miss a
+  suggestion.
 - Very long sentences are slow. Time grows with the square of a run of words that a rule skips or
   settles one by one, and with the cube if both happen. With the sample grammar, 20,000 adjectives in
   a row take several seconds.
@@ -151,6 +154,7 @@ are mostly only tested, as the last list says.
 **Finding readings**
 - A word starts with every reading that the word list and the table allow, and no others. It's only
   split at an ending if it's unknown as a whole.
+- What was found to be half a word gets no readings, and is never split or corrected.
 - A word's first letter is the longest in the alphabet that it begins with. A mutation changes that
   letter as the table says, unless the word is `fixed` or nothing would be left of it.
 - In reading a row of the table, no cell but `(drop)` is taken to drop the letter.
@@ -189,7 +193,8 @@ word. If it would, the plain spelling is used. This check comes before printing,
 **Only tested:**
 - Splitting the four files into lines and fields, and reading the alphabet, the rules with their sets,
   and the table, apart from `(drop)`. Nothing proves that a good file is accepted.
-- Splitting an article into sentences and words, joining a broken word, and where an ending begins.
+- Splitting an article into sentences and words, joining a broken word or address, finding the halves
+  that can't be joined, and where an ending begins.
 - Which ways of typing count as the same word, what counts as a capital, that a mark has the tag
   `punctuation`, and what one part of a pattern matches. The proofs take these from the code.
 - That a suggestion keeps the writer's capitals, and the rest of the word as it was typed.

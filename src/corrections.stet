@@ -135,6 +135,14 @@ pub proof fn swaps_or_changes_only_the_start(
   prove reading.entry.word.ends_with(stem)
 }
 
+// Half a word is never corrected, even if it looks like a listed one.
+pub proof fn leaves_halves_alone(grammar: Grammar, sentence: [Word], at: Size) {
+  require at < sentence.size and is_faithful(sentence[at], grammar)
+  claim if sentence[at].token.kind == :half {
+    sentence[at].is_unknown() and suggest_all(grammar, sentence)[at] is none
+  }
+}
+
 // Each `begins` behind a suggestion is true of the sentence once all the suggestions are taken.
 pub proof fn begins_is_true_once_corrected(
   grammar: Grammar,

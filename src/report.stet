@@ -47,7 +47,7 @@ pub fn suggestions(file: Str, sentence: [Word], grammar: Grammar, edit totals: T
 
 spec fn is_corrected(grammar: Grammar, sentence: [Word], at: Int) -> Bool {
   sentence.get(at) is some(word)
-    and word.token.kind == :word
+    and word.token.kind != :mark
     and corrections.suggest_all(grammar, sentence)[at] is not none
 }
 

@@ -14,12 +14,13 @@ pub data Token {
 // Where a broken word goes on: at which byte of its text, and where in the article.
 pub data Wrap { at: Size, line: Int, column: Int }
 
-pub type Kind = word | mark
+// A half is what's on either side of a line's last hyphen, where the two couldn't be joined.
+pub type Kind = word | half | mark
 
 // A sentence ends at its closing mark, a blank line or a paragraph separator, but not at a single
 // line break, since paragraphs may be wrapped.
 pub fn each_sentence<E>(article: Str, handle: fn([Token]) fails E) {
-  var sentence = List<Token>(), passage = Passage {}, number = 0
+  var sentence = List<Token>(), passage = Passage {}, number = 0, follows_first_half = false
   for paragraph in article.split_text(writing.paragraph_separator) {
     texts = writing.split_lines(paragraph)
     for at, text in texts {
@@ -27,7 +28,9 @@ pub fn each_sentence<E>(article: Str, handle: fn([Token]) fails E) {
       line = passage.add_line(text, number)
       if line.hyphen is not none and at < texts.size - 1 { continue }
 
-      for token in take passage.tokens() {
+      var found = passage.tokens()
+      find_second_halves(edit found, edit follows_first_half)
+      for token in take found {
         is_last = token.text is "." | "!" | "?" | "…"
         sentence.push(token)
         if is_last { finish(edit sentence, handle) }
@@ -46,11 +49,21 @@ fn finish<E>(edit sentence: List<Token>, handle: fn([Token]) fails E) {
   sentence.clear()
 }
 
+// The word after a first half is the second, whatever marks or blank lines come between them.
+fn find_second_halves(edit found: List<Token>, edit follows_first_half: Bool) {
+  for edit token in found {
+    if token.kind == :mark { continue }
+    is_first_half = token.kind == :half
+    if follows_first_half { token.kind = :half }
+    follows_first_half = is_first_half
+  }
+}
+
 // Whether an article could have this text as one of its words.
 pub fn is_one_word(text: Str) -> Bool {
   var passage = Passage {}
   _ = passage.add_line(text, 1)
-  passage.tokens() is [only] and only.kind == :word
+  passage.tokens() is [only] and only.kind != :mark
 }
 
 // Cuts a word in two at a byte offset, as "i'r" is cut into "i" and "'r".
@@ -137,10 +150,11 @@ fn Passage.token(self, start: Int, end: Int) -> Token {
   }
 
   (first, last) = (lines[0], lines[lines.size - 1])
-  kind: Kind = if is_word_char(@shown[start]) { :word } else { :mark }
+  is_cut = last.end == end and last.hyphen is not none
+  kind: Kind = if not is_word_char(@shown[start]) { :mark } else if is_cut { :half } else { :word }
 
-  // Half a word shows its soft hyphen, so that it isn't taken for a whole one.
-  if kind == :word and last.hyphen == :soft and last.end == end { text += "-" }
+  // A first half shows its soft hyphen, so that a report's reader doesn't take it for a whole word.
+  if kind == :half and last.hyphen == :soft { text += "-" }
 
   column = first.indent + @places[start] - @places[first.start] + 1
   follows_space = start == first.start or @shown[start - 1].is_space()

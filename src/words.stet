@@ -58,7 +58,9 @@ pub fn look_up(sentence: [Token], word_list: Lexicon) -> List<Word> {
   var found = List<Word>()
   for token in sentence {
     whole = Word(token, word_list)
-    if whole.is_unknown() and find_ending(token.text, word_list) is some(at) {
+    if token.kind == :word
+        and whole.is_unknown()
+        and find_ending(token.text, word_list) is some(at) {
       (head, ending) = token.split_at(at)
       found.push(Word(head, word_list))
       found.push(Word(ending, word_list))
@@ -82,11 +84,12 @@ pub spec fn is_allowed(reading: Reading, token: Token, word_list: Lexicon) -> Bo
 
   match token.kind {
     :word => word_list.allows(token.text, reading)
+    :half => false
     :mark => reading == lexicon.punctuation(token.text)
   }
 }
 
-// A token is only split if it's unknown as a whole.
+// A word is only split if it's unknown as a whole. Half of one never is.
 pub spec fn parts(token: Token, word_list: Lexicon) -> [Token] {
   if token.kind == :word
       and word_list.readings(token.text).is_empty()
@@ -103,6 +106,7 @@ fn Word.new(take token: Token, word_list: Lexicon) -> Word {
 
   readings: List<Reading> = match token.kind {
     :word => word_list.readings(token.text)
+    :half => []
     :mark => [lexicon.punctuation(token.text)]
   }
 

@@ -24,6 +24,20 @@ test "half a word isn't looked up, however its line ends" {
   expect counts("y cath\u{ad} ddu") == "y:1 cath:1 ddu:1"
 }
 
+test "a second half may itself wrap, or be cut again" {
+  expect counts("y-\n> ca\u{ad}\nth ddu") == "y-:0 >:1 ca\u{ad}th:0 ddu:1"
+  expect counts("y-\n> y-\n> cath ddu") == "y-:0 >:1 y-:0 >:1 cath:0 ddu:1"
+}
+
+test "a dash that stands apart, or is two hyphens, doesn't cut a word" {
+  expect counts("ci{each(" -", "--", "–")}\n\ncath").ends_with(" cath:1")
+}
+
+test "a first half is unknown even if it's listed with its hyphen" {
+  word_list = lexicon.parse("cyd- prefix", samples.changes())
+  tokens.each_sentence("cyd-\n", written => { expect look_up(written, word_list)[0].is_unknown() })
+}
+
 test "only the last apostrophe begins an ending, and a word that's listed whole isn't split" {
   word_list = lexicon.parse("'r article\ni prep\no prep\no'r prep\no'i prep", samples.changes())
   var found = List<Text>()
