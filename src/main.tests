@@ -848,3 +848,26 @@ test "a second half is shown as unknown, and isn't split at an ending" with scen
       == CommandResult { stdout }
   })
 }
+
+test "# starts a comment straight after a word, in all four files" with scenarios {
+  with_tool(() => {
+    write_file("cy/alphabet.txt", "{samples.alphabet_file}#the letters\n")
+    write_file("cy/mutations.txt", "letter soft# one column\nd dd#as in ddesg\n")
+    write_file("cy/words.txt", "y article fixed\ndesg noun fem# desk\n")
+    source = """
+      feminine-noun: expect soft on noun fem#singular
+        if -1 is article#y
+        because See this.# private remark
+      """
+    write_file("cy/rules.txt", source)
+    stdout = """
+      stdin:1:3: desg -> ddesg
+        y [desg]
+        feminine-noun (rules.txt:1): See this.
+
+      """
+    stderr = "1 suggestion in 2 words (0 unknown)\n"
+    expect run_command("check cy", input: "y desg\n")
+      == CommandResult { exit_code: 1, stdout, stderr }
+  })
+}
