@@ -121,7 +121,7 @@ test "each 'begins' still holds when the corrected words are looked up afresh" (
   var rng = random.new(seed), language = drawn.language(edit rng)
   language.add_forms(edit rng)
   book = drawn_rules.rulebook(edit rng, language, has_swaps: true)
-  grammar = samples.grammar_in(language, book.file, "\n")
+  grammar = samples.grammar_in(edit rng, language, book.file, "\n")
   article = List.filled_by(10, _ => drawn.article(edit rng, language).text).join("\n\n")
   tokens.each_sentence(article, written => {
     sentence = grammar.analyze(written)

@@ -123,6 +123,22 @@ pub fn Language.words_file(self) -> Text {
   file
 }
 
+// One of a grammar's files as an editor might type it, with a comment at the end of any line.
+pub fn as_edited(edit rng: Rng, file: Str, ending: Str) -> Text {
+  var edited = ""
+  for line in file.lines() {
+    edited += line
+    while rng.chance(0.3) {
+      edited += pick(edit rng, ["#", "#", " #", "\t#"])
+      edited += pick(edit rng, ["", "c", " fem", "|noun", "\"", " a \"remark\", or two."])
+    }
+
+    edited += ending
+  }
+
+  edited
+}
+
 pub fn Language.first_letter(self, word: Str) -> Text? {
   for size in [2, 1] {
     start = unicode.first_graphemes(word, size)

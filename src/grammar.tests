@@ -10,7 +10,8 @@ test "in any language, an article's words are found with all their readings" (se
     (item.typed(), item.line, item.column, language.readings(item).map(reading => reading.shown()))
   }))
 
-  grammar = samples.grammar_in(language, "", drawn.line_end(edit rng))
+  line_end = drawn.line_end(edit rng)
+  grammar = samples.grammar_in(edit rng, language, "", line_end)
   var found = List<List<(Text, Int, Int, List<Text>)>>()
   tokens.each_sentence(article.text, written => {
     found.push(grammar.analyze(written).map(word => {

@@ -4,6 +4,7 @@ import random
 import unicode
 import ./drawn { Article, Entry, Item, Language, Reading }
 import ./drawn_rules { Choice, Condition, Pattern, Rule }
+import ./grammar { Grammar }
 import ./report
 import ./samples
 import ./tokens
@@ -231,8 +232,7 @@ fn Model.print(self, edit output: Output) {
   }
 }
 
-fn real_output(language: Language, rules_file: Str, without: [Text], article: Article) -> Output {
-  grammar = samples.grammar_in(language, rules_file, article.line_end)
+fn real_output(grammar: Grammar, without: [Text], article: Article) -> Output {
   var output = Output {}
   tokens.each_sentence(article.text, written => {
     sentence = grammar.analyze(written, without)
@@ -256,7 +256,8 @@ fn compare(seed: u64, has_swaps: Bool = false, tag_count: Size = 0) -> Output {
     Model(language, book.rules, without, sentence).print(edit expected)
   }
 
-  found = real_output(language, book.file, without, article)
+  grammar = samples.grammar_in(edit rng, language, book.file, article.line_end)
+  found = real_output(grammar, without, article)
   if found != expected {
     files = [language.alphabet_file(), language.mutations_file(), language.words_file(), book.file]
     Console.print("{files.join("\n")}\nwithout {without}\n{article.text}")

@@ -1,4 +1,5 @@
 // A little Welsh for the other tests to share.
+import random { Rng }
 import ./alphabet
 import ./drawn { Language }
 import ./grammar { Grammar }
@@ -63,9 +64,10 @@ pub fn grammar_of(rules_file: Str) -> Grammar {
   Grammar(changes(), word_list(), rules_of(rules_file))
 }
 
-pub fn grammar_in(language: Language, rules_file: Str, line_end: Str) -> Grammar {
-  letters = alphabet.parse(language.alphabet_file())
-  cells = mutations.parse(language.mutations_file().replace("\n", line_end), letters)
-  listed = lexicon.parse(language.words_file().replace("\n", line_end), cells)
-  Grammar(cells, listed, rules.parse(rules_file.replace("\n", line_end), cells, listed))
+pub fn grammar_in(edit rng: Rng, language: Language, rules_file: Str, line_end: Str) -> Grammar {
+  letters = alphabet.parse(drawn.as_edited(edit rng, language.alphabet_file(), line_end))
+  cells = mutations.parse(drawn.as_edited(edit rng, language.mutations_file(), line_end), letters)
+  listed = lexicon.parse(drawn.as_edited(edit rng, language.words_file(), line_end), cells)
+  all_rules = rules.parse(drawn.as_edited(edit rng, rules_file, line_end), cells, listed)
+  Grammar(cells, listed, all_rules)
 }
