@@ -21,6 +21,7 @@
 10. Each reading that `--without` removes has the tag that it's put down to.
 11. Text that's wrapped at a hyphen inside a word or an address gets the same corrections as it does
     on one line.
+12. A comment at the end of a grammar's line never changes a report.
 
 ## Other rules that a user would notice
 - A correction only rests on what's certain of the neighbors too, so `ei cath` is left alone while

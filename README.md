@@ -52,8 +52,9 @@ Tags are compared exactly. One that's on no line of the word list is a mistake, 
 
 ## Writing a grammar
 
-A grammar is a folder of four files, in which `#` starts a comment. [welsh/](welsh) is a small one
-to copy and add to. It's only a sample, which no Welsh editor has reviewed.
+A grammar is a folder of four files, in which `#` starts a comment wherever it stands, even between
+quotation marks. [welsh/](welsh) is a small one to copy and add to. It's only a sample, which no Welsh
+editor has reviewed.
 
 **alphabet.txt** lists the letters, as in `a b c ch d dd`. With `ch` there, *chwaer* doesn't begin
 with `c`.

@@ -27,12 +27,11 @@ fn is_alphanumeric(text: Str) -> Bool {
   not text.is_empty() and text.char_list().all(char => unicode.is_letter(char) or char.is_digit())
 }
 
-// Splits each line at its spaces. A field that begins with # starts a comment.
+// Splits each line at its spaces. A # starts a comment wherever it stands.
 pub fn split(source: Str) -> List<Line> {
   var found = List<Line>()
   for index, text in writing.split_lines(source) {
-    var fields = unicode.words(text)
-    if fields.find_where(field => field.starts_with("#")) is some(at) { fields.truncate(at) }
+    fields = unicode.words(text.cut('#').0)
     if not fields.is_empty() { found.push(Line { number: index + 1, fields }) }
   }
 
@@ -41,7 +40,7 @@ pub fn split(source: Str) -> List<Line> {
 
 test "comments and blank lines are dropped, but still counted" {
   expect split("# about\r\n\r\n a\tb # c\r\n\"#\"")
-    == [Line { number: 3, fields: ["a", "b"] }, Line { number: 4, fields: ["\"#\""] }]
+    == [Line { number: 3, fields: ["a", "b"] }, Line { number: 4, fields: ["\""] }]
 }
 
 test "a name can't look like another part of a rule" {
