@@ -871,3 +871,24 @@ test "# starts a comment straight after a word, in all four files" with scenario
       == CommandResult { exit_code: 1, stdout, stderr }
   })
 }
+
+test "a report leaves out direction marks, but its columns count them" with scenarios {
+  with_pasted(() => {
+    stdout = """
+      stdin:1:1: yn -> yng
+        [yn] Caerdydd.
+        in-ng (rules.txt:9)
+        with Caerdydd -> Nghaerdydd
+      stdin:1:5: Caerdydd -> Nghaerdydd
+        yn [Caerdydd].
+        after-in (rules.txt:5)
+      stdin:1:18: cath -> gath
+        y [cath]
+        feminine-noun (rules.txt:1)
+
+      """
+    stderr = "3 suggestions in 4 words (0 unknown)\n"
+    expect run_command("check cy", input: "y\u{202c}n Caer\u{200e}dydd. y ca\u{2066}th\n")
+      == CommandResult { exit_code: 1, stdout, stderr }
+  })
+}
