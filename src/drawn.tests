@@ -278,7 +278,13 @@ pub const invisibles: List<Text> = [
   "\u{3164}",
 ]
 
-// A report quotes a word with any invisible characters that it has, which the model doesn't keep.
+// These are invisible too, but a report has to leave them out.
+pub const direction_marks = "\u{61c}\u{200e}\u{200f}\u{202a}\u{202b}\u{202c}\u{202d}\u{202e}"
+  + "\u{2066}\u{2067}\u{2068}\u{2069}"
+
+pub fn is_direction_mark(char: Char) -> Bool { direction_marks.chars.has(char) }
+
+// A report quotes a word with any other invisible characters, which the model doesn't keep.
 pub fn visible(text: Str) -> Text {
   var shown: Text = text
   for hidden in invisibles { shown = shown.replace(hidden, "") }
@@ -302,6 +308,11 @@ fn Article.write(edit self, edit rng: Rng, text: Str) {
       hidden = pick(edit rng, invisibles)
       if hidden == "\u{ad}" and at == text.char_count() - 1 and not char.is_space() { continue }
       @text += hidden
+      @column += 1
+    }
+
+    while rng.chance(0.05) {
+      @text.push_char(pick(edit rng, direction_marks.char_list()))
       @column += 1
     }
   }

@@ -1,4 +1,5 @@
 import random
+import unicode
 import ./drawn
 import ./samples
 
@@ -17,7 +18,8 @@ test "in any language, an article's words are found with all their readings" (se
     found.push(grammar.analyze(written).map(word => {
       token = word.token
       readings = word.readings.map(reading => reading.describe())
-      (drawn.visible(token.text), token.line, token.column, readings)
+      text = unicode.split_where(drawn.visible(token.text), drawn.is_direction_mark).join("")
+      (text, token.line, token.column, readings)
     }))
   })
 

@@ -112,6 +112,14 @@ test "nor do those in its name" with scenarios {
   })
 }
 
+test "a direction mark in a file's name isn't left out, but replaced" with scenarios {
+  with_tool(() => {
+    write_file("a\u{202e}c", "y cath")
+    expect run_command("{each("check", "readings")} cy a\u{202e}c").stdout
+      .starts_with("a\u{fffd}c:1:")
+  })
+}
+
 test "the grammar's files may type a letter in any way" with scenarios {
   with_tool(() => {
     typed = each("ŵ", "Ŵ", "w\u{302}")
