@@ -22,6 +22,7 @@
 11. Text that's wrapped at a hyphen inside a word or an address gets the same corrections as it does
     on one line.
 12. A comment at the end of a grammar's line never changes a report.
+13. No article can put a control character or a direction mark into a report.
 
 ## Other rules that a user would notice
 - A correction only rests on what's certain of the neighbors too, so `ei cath` is left alone while
@@ -37,6 +38,8 @@
 - Case is ignored, but a word that's listed with a capital is only found where it has one.
 - Accents matter, but not how they were typed. Nor do curly apostrophes, or invisible characters such
   as a soft hyphen inside a line.
+- A report keeps the invisible characters inside a word, apart from direction marks. It prints U+FFFD
+  for a control character, and for a direction mark in a file's name or a rule's reason.
 - A suggestion that swaps no reading for another word keeps the writer's capitals, and all after the
   listed word's first letter as it was typed. One that swaps any takes only its capitals from the
   article. If a capital would make either another word, as `SS` for `ß`, it's printed in lower case.

@@ -16,6 +16,9 @@ the sample's four slips, with the rule that asks for the change and the one that
       feminine-noun (rules.txt:37): A feminine singular noun softens after the article.
       cân is not "cân" verb, by noun-after-article (rules.txt:8)
 
+Both reports leave out invisible direction marks (U+061C, U+200E, U+200F, U+202A to U+202E, and U+2066
+to U+2069) where they quote an article or give a suggestion. Columns still count them.
+
 The exit code is 1 if there are suggestions, 2 if a file can't be read or the grammar or command line
 has a mistake, and otherwise 0.
 
@@ -202,6 +205,7 @@ word. If it would, the plain spelling is used. This check comes before printing,
 - A swapped word's capitals, and that the word after a `begins` is still known once it's corrected.
 - Reading `--without` from the command line, using it for every article, and refusing an unlisted tag.
 - The text of the report, which removals and `with` line it shows, and the exit code.
+- That no article can put a control character or a direction mark into a report.
 
 src/model.tests compares both commands' reports with a separate slow model's, on thousands of random
 alphabets, tables, word lists, rules, options and articles. Those have every kind of line ending,

@@ -36,7 +36,7 @@ pub fn suggestions(file: Str, sentence: [Word], grammar: Grammar, edit totals: T
 
     corrected = suggested[at] else continue
     totals.suggestions += 1
-    add_line(edit output, "{place(file, word)}: {word.token.text} -> {corrected}")
+    add_line(edit output, "{place(file, word)}: {change(word, corrected)}")
     add_line(edit output, "  {excerpt(sentence, at)}")
     next = corrections.after(suggested, at)
     for line in explain(grammar, sentence, at, next) { add_line(edit output, "  {line}") }
@@ -51,6 +51,8 @@ spec fn is_corrected(grammar: Grammar, sentence: [Word], at: Int) -> Bool {
     and corrections.suggest_all(grammar, sentence)[at] is not none
 }
 
+fn change(word: Word, corrected: Str) -> Text { quote("{word.token.text} -> {corrected}") }
+
 fn excerpt(sentence: [Word], at: Size) -> Text {
   var text = ""
   for index in max(at - excerpt_reach, 0)..min(at + excerpt_reach + 1, sentence.size) {
@@ -59,7 +61,7 @@ fn excerpt(sentence: [Word], at: Size) -> Text {
     text += if index == at { "[{token.text}]" } else { token.text }
   }
 
-  text
+  quote(text)
 }
 
 // The rules that ask for a correction, and then whatever removed a reading of this word or of a
@@ -77,7 +79,7 @@ fn explain(grammar: Grammar, sentence: [Word], at: Size, next: Text?) -> Set<Tex
   }
 
   if next is some(corrected) and conditions.any(condition => condition.verb == :begins) {
-    reasons.add("with {sentence[at + 1].token.text} -> {corrected}")
+    reasons.add("with {change(sentence[at + 1], corrected)}")
   }
 
   reasons
@@ -88,7 +90,7 @@ pub fn readings(file: Str, sentence: [Word], all_rules: [Rule]) -> Text {
   var output = ""
   for word in sentence {
     if word.token.kind == :mark { continue }
-    add_line(edit output, "{place(file, word)}: {word.token.text}")
+    add_line(edit output, "{place(file, word)}: {quote(word.token.text)}")
     if word.is_unknown() { add_line(edit output, "  unknown") }
     for reading in word.readings { add_line(edit output, "  {reading.describe()}") }
     for removal in word.removed {
@@ -114,6 +116,9 @@ fn cite(rule: Rule) -> Text {
 }
 
 fn place(file: Str, word: Word) -> Text { "{file}:{word.token.line}:{word.token.column}" }
+
+// An article's own text. A direction mark would be printed as U+FFFD, and spoil a copied word.
+fn quote(written: Str) -> Text { writing.without_direction_marks(written) }
 
 // Articles come from anyone, so they mustn't be able to send commands to the terminal.
 fn add_line(edit output: Text, line: Str) { output.add(printf.replace_control_chars(line) + "\n") }

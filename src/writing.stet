@@ -42,6 +42,15 @@ pub fn without_invisibles(written: Str) -> Text {
   unicode.split_where(written, is_invisible).join("")
 }
 
+pub fn without_direction_marks(written: Str) -> Text {
+  if written.is_ascii() { return written }
+  unicode.split_where(written, is_direction_mark).join("")
+}
+
+fn is_direction_mark(char: Char) -> Bool {
+  char is '\u{61c}' | '\u{200e}' | '\u{200f}' | '\u{202a}'..='\u{202e}' | '\u{2066}'..='\u{2069}'
+}
+
 pub fn has_capital(written: Str) -> Bool { written.char_list().any(char => unicode.is_upper(char)) }
 
 // Puts a normalized spelling in the writer's style. The stem is the normalized end that both share.
