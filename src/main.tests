@@ -900,3 +900,46 @@ test "a report leaves out direction marks, but its columns count them" with scen
       == CommandResult { exit_code: 1, stdout, stderr }
   })
 }
+
+// A grammar with these names for its one rule and for the tag of the verb "cân".
+fn with_accents(tag: Str, rule: Str, scene: fn()) {
+  with_tool(() => {
+    write_file("cy/words.txt", "dwy number\ncân noun fem\ncân verb {tag}\n")
+    write_file("cy/rules.txt", "{rule}: expect soft on noun\n  if -1 is number\n")
+    scene()
+  })
+}
+
+test "a name's accent may be a separate character, and is printed joined" with scenarios {
+  with_accents(each("lle\u{302}n", "llên"), each("ar-o\u{302}l-dwy", "ar-ôl-dwy"), () => {
+    stdout = """
+      stdin:1:5: cân -> gân
+        dwy [cân]
+        ar-ôl-dwy (rules.txt:1)
+        cân is not "cân" verb llên, by --without llên
+
+      """
+    stderr = "1 suggestion in 2 words (0 unknown)\n"
+    option = "--without {each("llên", "lle\u{302}n")}"
+    expect run_command("check {option} cy", input: "dwy cân\n")
+      == CommandResult { exit_code: 1, stdout, stderr }
+    expect run_command("readings {option} cy", input: "cân\n").stdout.lines()
+      == ["stdin:1:1: cân", `  "cân" noun fem`, `  not "cân" verb llên, by --without llên`]
+  })
+}
+
+test "a name with other capitals or without its accent is another name" with scenarios {
+  with_accents("lle\u{302}n", "a", () => {
+    tag = each("llen", "Llên", "llÊn", "llén")
+    expect run_command("check --without {tag} cy in")
+      == refusal("--without: no line of the word list has the tag '{tag}'")
+  })
+}
+
+test "two rules can't have names that differ only in how they were typed" with scenarios {
+  with_tool(() => {
+    write_file("cy/rules.txt", "ar-ôl-dwy: keep noun\nar-o\u{302}l-dwy: expect soft on noun\n")
+    expect run_command("check cy in")
+      == refusal("cy/rules.txt:2: the rule on line 1 is already called 'ar-ôl-dwy'")
+  })
+}
