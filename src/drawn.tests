@@ -48,7 +48,7 @@ pub fn language(edit rng: Rng) -> Language {
   }
 
   rng.shuffle(edit letters)
-  names: List<Text> = ["soft", "nasal", "aspirate"]
+  names: List<Text> = ["soft", "nasal", "llaês"]
   mutations = rng.sample(names, 1 + rng.below(3))
   var cells = Map<(Text, Text), Text>()
   for letter in letters {
@@ -92,7 +92,7 @@ pub fn Language.add_forms(edit self, edit rng: Rng) {
 
 fn tags(edit rng: Rng) -> List<Text> {
   var found: List<Text> = [pick(edit rng, ["noun", "verb", "adj"])]
-  if rng.chance(0.4) { found.push("fem") }
+  if rng.chance(0.4) { found.push("llên") }
   if rng.chance(0.1) { found.push("fixed") }
   found
 }
@@ -123,20 +123,30 @@ pub fn Language.words_file(self) -> Text {
   file
 }
 
-// One of a grammar's files as an editor might type it, with a comment at the end of any line.
+// One of a grammar's files as an editor might type it, with a comment at the end of any line, and
+// a name's accents typed afresh wherever it stands.
 pub fn as_edited(edit rng: Rng, file: Str, ending: Str) -> Text {
   var edited = ""
   for line in file.lines() {
-    edited += line
+    for char in line.chars { edited += retyped(edit rng, char) }
     while rng.chance(0.3) {
       edited += pick(edit rng, ["#", "#", " #", "\t#"])
-      edited += pick(edit rng, ["", "c", " fem", "|noun", "\"", " a \"remark\", or two."])
+      edited += pick(edit rng, ["", "c", " verb", "|noun", "\"", " a \"remark\", or two."])
     }
 
     edited += ending
   }
 
   edited
+}
+
+// Only names have these two letters.
+fn retyped(edit rng: Rng, char: Char) -> Text {
+  match char {
+    'ê' => pick<Text>(edit rng, ["ê", "e\u{302}"])
+    'ậ' => pick<Text>(edit rng, ["ậ", "â\u{323}", "a\u{302}\u{323}", "a\u{323}\u{302}"])
+    else => "{char}"
+  }
 }
 
 pub fn Language.first_letter(self, word: Str) -> Text? {

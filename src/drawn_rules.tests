@@ -37,13 +37,13 @@ pub fn rulebook(edit rng: Rng, language: Language, has_swaps: Bool) -> Rulebook 
   var file = "", sets = List<Choice>(), rules = List<Rule>()
   for number in 0..rng.below(3) {
     members = [choice(edit rng, language, sets), choice(edit rng, language, sets)]
-    file += "set s{number} = {members.map(member => member.source()).join(" ")}\n"
-    sets.push(:set("s{number}", copy members[..]))
+    file += "set sậ{number} = {members.map(member => member.source()).join(" ")}\n"
+    sets.push(:set("sậ{number}", copy members[..]))
   }
 
   fewest = if has_swaps { 4 } else { 0 }  // so that neighbors often both get a suggestion
   for number in 0..fewest + rng.below(9) {
-    var drawn_rule = rule(edit rng, language, sets, "r{number}", file.count("\n") + 1)
+    var drawn_rule = rule(edit rng, language, sets, "rê{number}", file.count("\n") + 1)
     if has_swaps and rng.chance(0.4) { drawn_rule.make_swap(edit rng, language) }
     file += drawn_rule.source()
     rules.push(drawn_rule)
@@ -71,7 +71,8 @@ fn rule(edit rng: Rng, language: Language, sets: [Choice], name: Str, line: Int)
     })
   }
 
-  reason: Text? = if rng.chance(0.5) { "{name} says so." } else { none }
+  // A reason isn't a name, so its accent is printed as it was typed.
+  reason: Text? = if rng.chance(0.5) { "Yn o\u{302}l llinell {line}." } else { none }
   Rule { name, line, action, target, conditions, reason }
 }
 
