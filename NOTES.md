@@ -21,7 +21,8 @@
 10. Each reading that `--without` removes has the tag that it's put down to.
 11. Text that's wrapped at a hyphen inside a word or an address gets the same corrections as it does
     on one line.
-12. A comment at the end of a grammar's line never changes a report.
+12. Neither a comment at the end of a grammar's line, nor how a name's accents were typed, changes a
+    report.
 13. No article can put a control character or a direction mark into a report.
 
 ## Other rules that a user would notice
@@ -58,7 +59,8 @@
 - If `skipping` meets a word that only may match, `is` and `cannot be` have to hold whether or not
   it's skipped, and `may be` one way or the other. An unknown word is never skipped.
 - A mutation never drops a word's only letter.
-- The names of tags, mutations, sets and rules are compared exactly, so `Fixed` isn't `fixed`.
+- A report prints a name with each accent joined to its letter, and a rule's reason as it was typed.
+  In a name, any letter may have any accent, but a digit or a hyphen may not.
 - A grammar's file can't be a link that leads out of its folder.
 - A rule that names a tag, word, letter or mutation that the other files lack is a mistake.
 - A word that keeps its readings because they all have the tag of a `--without` is still known, can

@@ -51,13 +51,16 @@ they'd show a rule's, and before the word's others:
 A word never loses its last reading, so if all that it has left have the tag, it keeps them all.
 
 You can give the option several times. They act in that order, and repeating a tag changes nothing.
-Tags are compared exactly. One that's on no line of the word list is a mistake, and no report is printed.
+A tag that's on no line of the word list is a mistake, and no report is printed.
 
 ## Writing a grammar
 
 A grammar is a folder of four files, in which `#` starts a comment wherever it stands, even between
 quotation marks. [welsh/](welsh) is a small one to copy and add to. It's only a sample, which no Welsh
 editor has reviewed.
+
+The name of a tag, mutation, set or rule is the same however its accents were typed, in these files and
+after `--without`. But capitals matter, and `llen` isn't `llên`.
 
 **alphabet.txt** lists the letters, as in `a b c ch d dd`. With `ch` there, *chwaer* doesn't begin
 with `c`.
@@ -199,7 +202,7 @@ word. If it would, the plain spelling is used. This check comes before printing,
   and the table, apart from `(drop)`. Nothing proves that a good file is accepted.
 - Splitting an article into sentences and words, joining a broken word or address, finding the halves
   that can't be joined, and where an ending begins.
-- Which ways of typing count as the same word, what counts as a capital, that a mark has the tag
+- Which ways of typing count as the same word or name, what counts as a capital, that a mark has the tag
   `punctuation`, and what one part of a pattern matches. The proofs take these from the code.
 - That a suggestion keeps the writer's capitals, and the rest of the word as it was typed.
 - A swapped word's capitals, and that the word after a `begins` is still known once it's corrected.
@@ -209,4 +212,6 @@ word. If it would, the plain spelling is used. This check comes before printing,
 
 src/model.tests compares both commands' reports with a separate slow model's, on thousands of random
 alphabets, tables, word lists, rules, options and articles. Those have every kind of line ending,
-broken words and invisible characters. test/run.sh runs the built tool on large inputs.
+broken words, invisible characters, comments, and names whose accents are typed in several ways.
+src/tokens.tests wraps random words and addresses at their hyphens, and expects the same words as on
+one line. test/run.sh runs the built tool on large inputs.

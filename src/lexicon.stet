@@ -87,7 +87,7 @@ pub fn parse(source: Str, changes: Table) -> Lexicon {
 
 spec fn describes(line: Line, entry: Entry, changes: Table) -> Bool {
   entry.word == writing.normalize(line.fields[0])
-    and entry.tags == line.fields[1..]
+    and entry.tags == line.fields[1..].map(field => writing.normalize_name(field))
     and entry.needs_capital == writing.has_capital(line.fields[0])
     and entry.first_letter == changes.alphabet.first_letter(entry.word)
 }

@@ -10,21 +10,33 @@ pub data Line { number: Int, fields: List<Str> } where fields.size > 0
 
 pub fn Line.mistake(self, message: Str) -> Mistake { Mistake { line: @number, message } }
 
-// Checks the name of a tag, a mutation, a set or a rule, so that a rule can't misread it.
+// Reads the name of a tag, a mutation, a set or a rule, and refuses one that a rule could misread.
 pub fn Line.name(self, field: Str) -> Text {
   if field is "not" | "skipping" {
     fail @mistake("'{field}' is a keyword, so it can't be a name")
   }
 
-  if not field.split('-').all(is_alphanumeric) {
+  name = writing.normalize_name(field)
+  if not name.split('-').all(is_alphanumeric) {
     fail @mistake("'{field}' can't be a name; use letters and digits, joined by hyphens")
   }
 
-  field
+  name
 }
 
+// An accent still follows its letter if no single character has both.
 fn is_alphanumeric(text: Str) -> Bool {
-  not text.is_empty() and text.char_list().all(char => unicode.is_letter(char) or char.is_digit())
+  var is_in_letter = false
+  for char in text.chars {
+    is_in_letter = unicode.is_letter(char) or (is_in_letter and is_accent(char))
+    if not (is_in_letter or char.is_digit()) { return false }
+  }
+
+  not text.is_empty()
+}
+
+fn is_accent(char: Char) -> Bool {
+  unicode.category(char) == :nonspacing_mark and not writing.is_invisible(char)
 }
 
 // Splits each line at its spaces. A # starts a comment wherever it stands.
@@ -47,4 +59,22 @@ test "a name can't look like another part of a rule" {
   line = Line { number: 1, fields: ["x"] }
   expect line.name("ôl-3") == "ôl-3"
   expect line.name(each("", "not", "skipping", "ll-", "a|b", "\"a\"", "noun,")) fails Mistake { .. }
+}
+
+test "any letter is the same name when it's typed in parts" {
+  line = Line { number: 1, fields: ["x"] }
+  for code in 0..=0x10ffff {
+    letter = Char.of(u32(code)) else continue
+    if unicode.is_letter(letter) {
+      expect line.name(unicode.nfd("{letter}")) == line.name("{letter}")
+    }
+  }
+}
+
+test "a name's accent can go on any letter, but has to show" {
+  line = Line { number: 1, fields: ["x"] }
+  expect line.name("n\u{308}-w\u{302}\u{301}") == "n\u{308}-ŵ\u{301}"
+  expect line.name(
+    each("\u{302}a", "a-\u{302}", "a3\u{302}", "a\u{34f}", "a\u{fe0f}", "a\u{ad}b")
+  ) fails Mistake { .. }
 }

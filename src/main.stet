@@ -10,6 +10,7 @@ import ./mutations
 import ./report
 import ./rules
 import ./tokens { Token }
+import ./writing
 
 // Checks the initial mutations in Welsh articles against the editors' own rules.
 // Both commands take --without TAG, which leaves out the readings that have that tag.
@@ -55,10 +56,13 @@ fn load_grammar(folder: cli.File) -> Grammar {
   Grammar(changes, word_list, all_rules)
 }
 
-fn refuse_unlisted(tags: [Text], grammar: Grammar) {
+fn unwanted_tags(without: [Text], grammar: Grammar) -> List<Text> {
+  tags = without.map(tag => writing.normalize_name(tag))
   if tags.first_where(tag => not grammar.word_list.lists_tag(tag)) is some(unlisted) {
     fail BadInput { message: "--without: no line of the word list has the tag '{unlisted}'" }
   }
+
+  tags
 }
 
 // Passes on each article's name and text.
@@ -77,10 +81,10 @@ fn print_each_sentence(articles: [cli.File], describe: fn(Str, [Token]) -> Text)
 
 fn check(inputs: Inputs) -> u8 {
   grammar = load_grammar(inputs.grammar)
-  refuse_unlisted(inputs.without, grammar)
+  unwanted = unwanted_tags(inputs.without, grammar)
   var totals = report.Totals {}
   print_each_sentence(inputs.articles, (name, sentence) => {
-    report.suggestions(name, grammar.analyze(sentence, inputs.without), grammar, edit totals)
+    report.suggestions(name, grammar.analyze(sentence, unwanted), grammar, edit totals)
   })
 
   code: u8 = if totals.suggestions > 0 { suggestions_code } else { 0 }
@@ -89,9 +93,9 @@ fn check(inputs: Inputs) -> u8 {
 
 fn show_readings(inputs: Inputs) -> u8 {
   grammar = load_grammar(inputs.grammar)
-  refuse_unlisted(inputs.without, grammar)
+  unwanted = unwanted_tags(inputs.without, grammar)
   print_each_sentence(inputs.articles, (name, sentence) => {
-    report.readings(name, grammar.analyze(sentence, inputs.without), grammar.rules)
+    report.readings(name, grammar.analyze(sentence, unwanted), grammar.rules)
   })
 
   0

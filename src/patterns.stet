@@ -95,7 +95,7 @@ pub fn Vocabulary.pattern(self, line: Line, fields: [Str]) -> Pattern {
 fn Vocabulary.choices(self, line: Line, field: Str) -> List<Feature> {
   var choices = List<Feature>()
   for text in field.split('|') {
-    if @sets.get(text) is some(members) {
+    if @sets.get(writing.normalize_name(text)) is some(members) {
       for member in members { choices.push_unique(member) }
     } else {
       choices.push_unique(@feature(line, text))
@@ -120,8 +120,9 @@ fn Vocabulary.feature(self, line: Line, text: Str) -> Feature {
     return :first_letter(letter)
   }
 
-  if @changes.has(text) { return :mutation(text) }
-  if @word_list.has_tag(text) { return :tag(text) }
+  name = writing.normalize_name(text)
+  if @changes.has(name) { return :mutation(name) }
+  if @word_list.has_tag(name) { return :tag(name) }
   fail line.mistake("'{text}' isn't a tag, a mutation or an earlier set")
 }
 

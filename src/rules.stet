@@ -6,6 +6,7 @@ import ./lines { Line }
 import ./mutations { Table }
 import ./patterns { Pattern, Vocabulary }
 import ./words { Word }
+import ./writing
 
 pub data Rule {
   name: Text,
@@ -72,7 +73,8 @@ fn parse_heading(line: Line, changes: Table, vocabulary: Vocabulary) -> Rule {
   (action, target) = match line.fields {
     [_, "keep", ..] => (Action.keep, line.fields[2..])
     [_, "discard", ..] => (Action.discard, line.fields[2..])
-    [_, "expect", mutation, "on", ..] => {
+    [_, "expect", written, "on", ..] => {
+      mutation = writing.normalize_name(written)
       if not changes.has(mutation) { fail line.mistake("'{mutation}' isn't in the table") }
       (Action.expect_mutation(mutation), line.fields[4..])
     }

@@ -38,6 +38,9 @@ pub fn normalize(written: Str) -> Text {
   unicode.nfc(plain)
 }
 
+// The spelling by which names are compared and printed, with each accent joined to its letter.
+pub fn normalize_name(written: Str) -> Text { unicode.nfc(written) }
+
 pub fn without_invisibles(written: Str) -> Text {
   unicode.split_where(written, is_invisible).join("")
 }
