@@ -12,6 +12,8 @@ pub fn Line.mistake(self, message: Str) -> Mistake { Mistake { line: @number, me
 
 // Reads the name of a tag, a mutation, a set or a rule, and refuses one that a rule could misread.
 pub fn Line.name(self, field: Str) -> Text {
+  claim if succeeds { result == writing.normalize_name(field) }
+
   if field is "not" | "skipping" {
     fail @mistake("'{field}' is a keyword, so it can't be a name")
   }
