@@ -5,7 +5,7 @@
   `papur.cymru/stori-` above `?tud=a`? No word starts that line, which would leave two unknown halves
   and then an `a` to correct. But rule 11 asks for the same corrections as on one line, so we join the
   lines wherever the hyphen would be inside a word on one line. So `Rhondd-` above `(post@bro.cymru)`
-  is one unknown word too, and not two.
+  is one unknown word too, and not two, and `mae` with a soft hyphen above `'r` is `mae'r`.
 
 ## Rules that must always hold
 1. A word never loses its last reading.

@@ -28,9 +28,9 @@ It has these limits:
 - A link or a mail address is left alone, even if it wraps at its hyphens. One that's broken anywhere
   else, or has a blank line or a quoted mail's `> ` after the hyphen, stays in pieces, and a piece may
   be wrongly corrected.
-- If a line ends in half a word and no word starts the next, as in quoted mail, both that half and the
-  article's next word are unknown. So a writer who ends a line with a hyphen for a dash may miss a
-  suggestion.
+- If a line ends in half a word that doesn't go on at the start of the next, as in quoted mail, both
+  that half and the article's next word are unknown. So a writer who ends a line with a hyphen for a
+  dash may miss a suggestion.
 - Very long sentences are slow. Time grows with the square of a run of words that a rule skips or
   settles one by one, and with the cube if both happen. With the sample grammar, 20,000 adjectives in
   a row take several seconds.

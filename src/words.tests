@@ -24,6 +24,11 @@ test "half a word isn't looked up, however its line ends" {
   expect counts("y cath\u{ad} ddu") == "y:1 cath:1 ddu:1"
 }
 
+test "a word that wraps just before or inside its ending is read as on one line" {
+  wrapped = each("mae\u{ad}\n'r", "mae'\u{ad}\nr")
+  expect counts(wrapped).replace("\u{ad}", "") == "mae:1 'r:1"
+}
+
 test "a second half may itself wrap, or be cut again" {
   expect counts("y-\n> ca\u{ad}\nth ddu") == "y-:0 >:1 ca\u{ad}th:0 ddu:1"
   expect counts("y-\n> y-\n> cath ddu") == "y-:0 >:1 y-:0 >:1 cath:0 ddu:1"
