@@ -1,24 +1,14 @@
 // These tests run the real main on a simulated machine.
 import server/scenarios { CommandResult, run_command, start_command, write_file }
-import ./samples
+import ./commands/grammars { Files }
 
-const rules_file = """
-  after-article: keep noun
-    if -1 is article
-  feminine: expect soft on noun fem not ll-
-    if -1 is article
-    because A feminine noun softens
-    because after the article.
-  adjective: expect soft on adj
-    if -1 is noun fem skipping adj
-  """
-
-fn with_tool(scene: fn()) {
-  files = [
-    ("cy/alphabet.txt", samples.alphabet_file),
-    ("cy/mutations.txt", samples.mutations_file),
-    ("cy/words.txt", samples.words_file),
-    ("cy/rules.txt", rules_file),
+// Runs a scene on a machine that has this grammar in the folder cy, and a short article called in.
+pub fn with_grammar(grammar: Files, scene: fn()) {
+  files: List<(Str, Str)> = [
+    ("cy/alphabet.txt", grammar.alphabet),
+    ("cy/mutations.txt", grammar.mutations),
+    ("cy/words.txt", grammar.words),
+    ("cy/rules.txt", grammar.rules),
     ("in", "Mae’r cân\n  heno.\n"),
   ]
   scenarios.run(main, autostart: false, files: files.map(x => (x.0, x.1.bytes)), scene)
@@ -29,7 +19,7 @@ fn refusal(message: Str) -> CommandResult {
 }
 
 test "check prints each correction with the rules behind it" with scenarios {
-  with_tool(() => {
+  with_grammar(grammars.basic, () => {
     stdout = """
       in:1:7: cân -> gân
         Mae’r [cân] heno.
@@ -43,7 +33,7 @@ test "check prints each correction with the rules behind it" with scenarios {
 }
 
 test "a rule that settled a neighbor is named too" with scenarios {
-  with_tool(() => {
+  with_grammar(grammars.basic, () => {
     expect run_command("check cy", input: "un dau y gân fach Du").stdout == """
       stdin:1:19: Du -> Ddu
         dau y gân fach [Du]
@@ -55,15 +45,15 @@ test "a rule that settled a neighbor is named too" with scenarios {
 }
 
 test "a reason is given once, even if one of its words is broken" with scenarios {
-  with_tool(() => {
-    write_file("cy/rules.txt", "a: keep adj\nb: expect soft on adj\nif -1 is adj")
+  files = Files { ..grammars.basic, rules: "a: keep adj\nb: expect soft on adj\nif -1 is adj" }
+  with_grammar(files, () => {
     expect run_command("check cy", input: "glas gl\u{ad}\nas").stdout.count("as is not") == 1
   })
 }
 
 test "a suggestion changes nothing after the first letter" with scenarios {
-  with_tool(() => {
-    write_file("cy/words.txt", samples.words_file + "\nCDau noun fem")
+  files = Files { ..grammars.basic, words: grammars.basic.words + "\nCDau noun fem" }
+  with_grammar(files, () => {
     lines = run_command("check cy", input: "y CDau. y CHath").stdout.lines()
     expect lines.filter(line => line.starts_with("stdin:"))
       == ["stdin:1:3: CDau -> GDau", "stdin:1:11: CHath -> Gath"]
@@ -71,7 +61,7 @@ test "a suggestion changes nothing after the first letter" with scenarios {
 }
 
 test "an article with no slips exits with 0" with scenarios {
-  with_tool(() => {
+  with_grammar(grammars.basic, () => {
     expect run_command("check cy", input: "Y llong, y chwaer, y cathod, y. Cath")
       == CommandResult { stderr: "0 suggestions in 8 words (1 unknown)\n" }
     expect run_command("check cy", input: "")
@@ -80,7 +70,7 @@ test "an article with no slips exits with 0" with scenarios {
 }
 
 test "each article is checked by itself" with scenarios {
-  with_tool(() => {
+  with_grammar(grammars.basic, () => {
     write_file("a", "y cath, y")
     write_file("b", "cath")
     result = run_command("check cy a b")
@@ -92,20 +82,20 @@ test "each article is checked by itself" with scenarios {
 }
 
 test "an invisible character doesn't hide a space from the excerpt" with scenarios {
-  with_tool(() => {
+  with_grammar(grammars.basic, () => {
     expect run_command("check cy", input: "y \u{200b}cath").stdout.lines()[1] == "  y [cath]"
   })
 }
 
 test "an article's control characters don't reach the terminal" with scenarios {
-  with_tool(() => {
+  with_grammar(grammars.basic, () => {
     expect run_command("check cy", input: "y cath \u{1b}c").stdout.lines()[1]
       == "  y [cath] \u{fffd}c"
   })
 }
 
 test "nor do those in its name" with scenarios {
-  with_tool(() => {
+  with_grammar(grammars.basic, () => {
     write_file("a\u{1b}c", "y cath")
     expect run_command("{each("check", "readings")} cy a\u{1b}c").stdout
       .starts_with("a\u{fffd}c:1:")
@@ -113,7 +103,7 @@ test "nor do those in its name" with scenarios {
 }
 
 test "a direction mark in a file's name isn't left out, but replaced" with scenarios {
-  with_tool(() => {
+  with_grammar(grammars.basic, () => {
     write_file("a\u{202e}c", "y cath")
     expect run_command("{each("check", "readings")} cy a\u{202e}c").stdout
       .starts_with("a\u{fffd}c:1:")
@@ -121,12 +111,15 @@ test "a direction mark in a file's name isn't left out, but replaced" with scena
 }
 
 test "the grammar's files may type a letter in any way" with scenarios {
-  with_tool(() => {
-    typed = each("ŵ", "Ŵ", "w\u{302}")
-    write_file("cy/alphabet.txt", "h y {typed}")
-    write_file("cy/mutations.txt", "letter h\n{typed} h{typed}")
-    write_file("cy/words.txt", "w\u{302}y noun")
-    write_file("cy/rules.txt", "a: expect h on {typed}- \"{typed}y\"")
+  typed = each("ŵ", "Ŵ", "w\u{302}")
+  files = Files {
+    alphabet: "h y {typed}",
+    mutations: "letter h\n{typed} h{typed}",
+    words: "w\u{302}y noun",
+    rules: "a: expect h on {typed}- \"{typed}y\"",
+  }
+
+  with_grammar(files, () => {
     stdout = """
       stdin:1:1: ŵy -> hŵy
         [ŵy] Ŵy
@@ -142,7 +135,7 @@ test "the grammar's files may type a letter in any way" with scenarios {
 }
 
 test "readings lists every word" with scenarios {
-  with_tool(() => {
+  with_grammar(grammars.basic, () => {
     stdout = """
       in:1:1: Mae
         "mae" verb fixed
@@ -160,22 +153,30 @@ test "readings lists every word" with scenarios {
 }
 
 test "standard input is read, and a byte-order mark takes no column" with scenarios {
-  with_tool(() => {
-    write_file("cy/mutations.txt", "\u{feff}" + samples.mutations_file.replace("\n", "\r\n"))
+  files = Files {
+    ..grammars.basic,
+    mutations: "\u{feff}" + grammars.basic.mutations.replace("\n", "\r\n"),
+  }
+
+  with_grammar(files, () => {
     expect run_command("readings cy", input: "\u{feff}gi")
       == CommandResult { stdout: "stdin:1:1: gi\n  \"ci\" noun masc soft\n" }
   })
 }
 
 test "a grammar that's saved with CR line endings keeps its rules" with scenarios {
-  with_tool(() => {
-    write_file("cy/rules.txt", "# Our rules\r" + rules_file.replace("\n", "\r"))
+  files = Files {
+    ..grammars.basic,
+    rules: "# Our rules\r" + grammars.basic.rules.replace("\n", "\r"),
+  }
+
+  with_grammar(files, () => {
     expect run_command("check cy in").stderr == "1 suggestion in 4 words (1 unknown)\n"
   })
 }
 
 test "input that can't be used is reported" with scenarios {
-  with_tool(() => {
+  with_grammar(grammars.basic, () => {
     expect run_command("check cy x") == refusal(`"x": no such file or folder`)
     expect run_command("check x in") == refusal(`"x/alphabet.txt": no such file or folder`)
 
@@ -194,26 +195,35 @@ test "input that can't be used is reported" with scenarios {
 }
 
 test "the command line is checked" with scenarios {
-  with_tool(() => {
+  with_grammar(grammars.basic, () => {
     expect run_command("--help").stdout.contains("usage")
     expect run_command("readings").exit_code == 2
   })
 }
 
 test "a reader that goes away ends the tool with 141" with scenarios {
-  with_tool(() => {
+  with_grammar(grammars.basic, () => {
     process = start_command("readings cy in")
     process.close_output()
     expect process.wait_for_exit(1m) == 141
   })
 }
 
-const welsh = embed "../welsh/"
+const welsh_alphabet: Str = embed "../welsh/alphabet.txt"
+const welsh_mutations: Str = embed "../welsh/mutations.txt"
+const welsh_words: Str = embed "../welsh/words.txt"
+const welsh_rules: Str = embed "../welsh/rules.txt"
+
+const welsh = Files {
+  alphabet: welsh_alphabet,
+  mutations: welsh_mutations,
+  words: welsh_words,
+  rules: welsh_rules,
+}
 
 // What the grammar that comes with the tool suggests for a text, without the explanations.
 fn expect_in_welsh(text: Str, expected: Str) {
-  with_tool(() => {
-    for (name, contents) in welsh { write_file("cy/{name}", contents) }
+  with_grammar(welsh, () => {
     result = run_command("check cy", input: text)
     headings = result.stdout.lines().filter(line => line.starts_with("stdin:"))
     expect headings.filter_map(line => line.cut(' ').1).join(", ") == expected
@@ -309,92 +319,8 @@ test "no part of an address is corrected, or taken for a neighbor" with scenario
   expect_in_welsh("Mae https://papur.cymru/?iaith=y cath", "")
 }
 
-// A grammar that chooses between the forms of a word.
-const swap_mutations = """
-  letter soft nasal aspirate
-  p b mh ph
-  t d nh th
-  c g ngh ch
-  b f m .
-  d dd n .
-  g (drop) ng .
-  m f . .
-  """
-
-const swap_words = """
-  yn prep fixed
-  yn predicate fixed
-  ym prep fixed
-  yng fixed prep
-  y article fixed
-  yr article fixed
-  'r article fixed
-  a conj fixed
-  a particle fixed
-  ac conj fixed
-  am prep fixed
-  deg number
-  deng number
-  munud noun
-  gardd noun fem
-  cath noun fem
-  ysgol noun fem
-  afal noun masc
-  aeth verb
-  mawr adj
-  Caerdydd place
-  Bangor place
-  Tywyn place
-  """
-
-const swap_rules = """
-  set vowel = a- e- i- o- u- y-
-  in-place: keep prep
-    if +1 is place
-  yn-adj: keep predicate
-    if +1 is adj
-  and-noun: keep conj
-    if +1 is noun
-  after-in: expect nasal on place
-    if -1 is prep "yn"|"ym"|"yng"
-  feminine: expect soft on noun fem
-    if -1 is article
-  in-ng: write "yng" for "yn"|"ym"
-    if +1 begins ng-
-    because It is "yng" before ng.
-  in-m: write "ym" for "yn"|"yng"
-    if +1 begins m-
-  in-plain: write "yn" for "ym"|"yng"
-    if +1 begins not ng-|m-
-  the-vowel: write "yr" for "y"
-    if +1 begins vowel|h-
-  the-plain: write "y" for "yr"
-    if +1 begins not vowel|h-|w-
-  and-vowel: write "ac" for "a"
-    if +1 begins vowel
-  and-plain: write "a" for "ac"
-    if +1 begins not vowel
-  ten-m: write "deng" for "deg"
-    if +1 begins m-
-  after-am: expect soft on number
-    if -1 is "am"
-  """
-
-fn with_swaps(scene: fn()) {
-  with_tool(() => {
-    write_file(
-      "cy/alphabet.txt",
-      "a b c ch d dd e f ff g ng h i j l ll m n o p ph r rh s t th u w y",
-    )
-    write_file("cy/mutations.txt", swap_mutations)
-    write_file("cy/words.txt", swap_words)
-    write_file("cy/rules.txt", swap_rules)
-    scene()
-  })
-}
-
 test "a swap is reported with the suggestion that it rests on" with scenarios {
-  with_swaps(() => {
+  with_grammar(grammars.swaps, () => {
     input = "yn Caerdydd.\nyn Mangor.\nym Tywyn.\nyng Caerdydd.\nym Mangor.\n"
     stdout = """
       stdin:1:1: yn -> yng
@@ -428,7 +354,7 @@ test "a swap is reported with the suggestion that it rests on" with scenarios {
 }
 
 test "a swap takes the article's capitals" with scenarios {
-  with_swaps(() => {
+  with_grammar(grammars.swaps, () => {
     input = "Y GARDD\n\nY gardd. YR CATH. Yr gath. y YSGOL.\n"
     stdout = """
       stdin:1:1: Y -> YR
@@ -466,7 +392,7 @@ test "a swap takes the article's capitals" with scenarios {
 }
 
 test "a swap and a mutation make one suggestion" with scenarios {
-  with_swaps(() => {
+  with_grammar(grammars.swaps, () => {
     input = "am deg munud.\nam ddeg munud.\nDdeg munud.\nam deg afal.\n"
     stdout = """
       stdin:1:4: deg -> ddeng
@@ -491,7 +417,7 @@ test "a swap and a mutation make one suggestion" with scenarios {
 }
 
 test "a swap is never a guess" with scenarios {
-  with_swaps(() => {
+  with_grammar(grammars.swaps, () => {
     input = "a aeth. yn mawr. ym Xyz. y eliffant. yr, cath. ac'r gath. a afal. ym\n"
     stdout = """
       stdin:1:59: a -> ac
@@ -506,8 +432,9 @@ test "a swap is never a guess" with scenarios {
 }
 
 test "a swap can rest on another, unless the rules name different words" with scenarios {
-  with_swaps(() => {
-    listed = """
+  files = Files {
+    ..grammars.swaps,
+    words: """
       a conj fixed
       ac conj fixed
       mewn prep fixed
@@ -516,9 +443,8 @@ test "a swap can rest on another, unless the rules name different words" with sc
       yng prep fixed
       Caerdydd place
       Bangor place
-      """
-    write_file("cy/words.txt", listed)
-    source = """
+      """,
+    rules: """
       and-vowel: write "ac" for "a"
         if +1 begins y-
       in-ng: write "yng" for prep
@@ -529,8 +455,10 @@ test "a swap can rest on another, unless the rules name different words" with sc
         if +1 begins not ng-
       after-in: expect nasal on place
         if -1 is prep
-      """
-    write_file("cy/rules.txt", source)
+      """,
+  }
+
+  with_grammar(files, () => {
     input = "a mewn Caerdydd.\nyng Mangor.\n"
     stdout = """
       stdin:1:1: a -> ac
@@ -552,7 +480,7 @@ test "a swap can rest on another, unless the rules name different words" with sc
 }
 
 test "a mistake in a write rule or a 'begins' is reported with its line" with scenarios {
-  with_swaps(() => {
+  with_grammar(grammars.swaps, () => {
     heading = `the-vowel: write "yr" for "y"`
     write_file("cy/rules.txt", "{heading}\nif +1 begins y-\nwith-vowel: write \"gydag\" for prep")
     expect run_command("check cy in") == refusal(`cy/rules.txt:3: "gydag" isn't in the word list`)
@@ -568,52 +496,8 @@ test "a mistake in a write rule or a 'begins' is reported with its line" with sc
   })
 }
 
-// A grammar that serves both the news pages and the poetry page.
-const literary_words = """
-  dwy number
-  y article fixed
-  a conj fixed
-  a particle literary fixed
-  ac conj fixed
-  cân noun fem
-  cân verb literary
-  tâl noun masc
-  tâl verb literary
-  tâl noun rare literary
-  tâl adj rare
-  glas noun masc
-  glas adj
-  glas verb literary
-  mawr adj
-  afal noun masc
-  """
-
-const literary_rules = """
-  after-article: keep noun
-    if -1 is article
-  after-noun: keep adj
-    if -1 is noun
-  verse: keep literary
-    if -1 is particle
-  after-two: expect soft on noun
-    if -1 is "dwy"
-    because "Dwy" takes the soft mutation.
-  feminine-adjective: expect soft on adj
-    if -1 is noun fem
-  and-vowel: write "ac" for "a"
-    if +1 begins a-
-  """
-
-fn with_literary(scene: fn()) {
-  with_swaps(() => {
-    write_file("cy/words.txt", literary_words)
-    write_file("cy/rules.txt", literary_rules)
-    scene()
-  })
-}
-
 test "--without uncovers a slip that a literary reading hid" with scenarios {
-  with_literary(() => {
+  with_grammar(grammars.literary, () => {
     expect run_command("check cy", input: "dwy cân. cân mawr. a afal.\n")
       == CommandResult { stderr: "0 suggestions in 6 words (0 unknown)\n" }
 
@@ -631,7 +515,7 @@ test "--without uncovers a slip that a literary reading hid" with scenarios {
 }
 
 test "--without acts in every article, and on neighbors too" with scenarios {
-  with_literary(() => {
+  with_grammar(grammars.literary, () => {
     write_file("one.txt", "cân glas.\n")
     write_file("two.txt", "a afal.\n")
     stdout = """
@@ -654,7 +538,7 @@ test "--without acts in every article, and on neighbors too" with scenarios {
 }
 
 test "readings shows what --without removed before what a rule did" with scenarios {
-  with_literary(() => {
+  with_grammar(grammars.literary, () => {
     stdout = """
       stdin:1:1: y
         "y" article fixed
@@ -673,7 +557,7 @@ test "readings shows what --without removed before what a rule did" with scenari
 }
 
 test "repeating a --without changes nothing" with scenarios {
-  with_literary(() => {
+  with_grammar(grammars.literary, () => {
     stdout = """
       stdin:1:1: tâl
         "tâl" noun masc
@@ -688,7 +572,7 @@ test "repeating a --without changes nothing" with scenarios {
 }
 
 test "each --without acts in the order given" with scenarios {
-  with_literary(() => {
+  with_grammar(grammars.literary, () => {
     stdout = """
       stdin:1:1: tâl
         "tâl" noun masc
@@ -709,8 +593,8 @@ test "each --without acts in the order given" with scenarios {
 }
 
 test "a word that's only literary is still known, corrected and looked at" with scenarios {
-  with_literary(() => {
-    write_file("cy/words.txt", literary_words + "\nbun noun fem literary")
+  files = Files { ..grammars.literary, words: grammars.literary.words + "\nbun noun fem literary" }
+  with_grammar(files, () => {
     stdout = """
       stdin:1:5: bun -> fun
         dwy [bun] mawr
@@ -727,7 +611,7 @@ test "a word that's only literary is still known, corrected and looked at" with 
 }
 
 test "--without refuses a tag that's on no line of the word list" with scenarios {
-  with_literary(() => {
+  with_grammar(grammars.literary, () => {
     tag = each("Rare", "punctuation", "soft", "rare|verb")
     command = "{each("check", "readings")} --without literary --without {tag} cy"
     expect run_command(command, input: each("dwy cân\n", ""))
@@ -736,7 +620,7 @@ test "--without refuses a tag that's on no line of the word list" with scenarios
 }
 
 test "a rule may always name a built-in tag, but --without only if it's listed" with scenarios {
-  with_tool(() => {
+  with_grammar(grammars.basic, () => {
     tag = each("fixed", "punctuation")
     write_file("cy/rules.txt", "a: discard {tag}")
     write_file("cy/words.txt", "ci noun")
@@ -750,50 +634,14 @@ test "a rule may always name a built-in tag, but --without only if it's listed" 
 }
 
 test "the help describes --without" with scenarios {
-  with_tool(() => {
+  with_grammar(grammars.basic, () => {
     help = run_command(each("--help", "check --help", "readings --help"))
     expect help.stdout.contains("--without TAG")
   })
 }
 
-// A grammar for trying text that was pasted from mail or the web.
-const pasted_words = """
-  y article fixed
-  'r article fixed
-  a conj fixed
-  ac conj fixed
-  yn prep fixed
-  yng prep fixed
-  i prep fixed
-  cath noun fem
-  tref noun fem
-  da adj
-  Caerdydd place
-  """
-
-const pasted_rules = """
-  feminine-noun: expect soft on noun fem
-    if -1 is article
-  feminine-adjective: expect soft on adj
-    if -1 is noun fem
-  after-in: expect nasal on place
-    if -1 is "yn"|"yng"
-  and-vowel: write "ac" for "a"
-    if +1 begins i-|y-
-  in-ng: write "yng" for "yn"
-    if +1 begins ng-
-  """
-
-fn with_pasted(scene: fn()) {
-  with_tool(() => {
-    write_file("cy/words.txt", pasted_words)
-    write_file("cy/rules.txt", pasted_rules)
-    scene()
-  })
-}
-
 test "no part of a link that wraps at a hyphen is corrected" with scenarios {
-  with_pasted(() => {
+  with_grammar(grammars.pasted, () => {
     link = "https://papur.cymru/stori-\nnewydd"
     stdout = """
       stdin:2:19: cath -> gath
@@ -808,7 +656,7 @@ test "no part of a link that wraps at a hyphen is corrected" with scenarios {
 }
 
 test "an address is one word, whichever of its lines has the @" with scenarios {
-  with_pasted(() => {
+  with_grammar(grammars.pasted, () => {
     stdout = """
       stdin:1:1: i
         "i" prep fixed
@@ -824,7 +672,7 @@ test "an address is one word, whichever of its lines has the @" with scenarios {
 }
 
 test "half a word isn't corrected after a mark or a blank line" with scenarios {
-  with_pasted(() => {
+  with_grammar(grammars.pasted, () => {
     write_file("one.txt", "> y Rhondd-\n> a i Fangor.\ny Rhondd-\n\na i'r cath. Rhondd-\n")
     write_file("two.txt", "a i\n")
     stdout = """
@@ -842,7 +690,7 @@ test "half a word isn't corrected after a mark or a blank line" with scenarios {
 }
 
 test "a second half is shown as unknown, and isn't split at an ending" with scenarios {
-  with_pasted(() => {
+  with_grammar(grammars.pasted, () => {
     stdout = """
       stdin:1:1: Rhondd-
         unknown
@@ -858,16 +706,18 @@ test "a second half is shown as unknown, and isn't split at an ending" with scen
 }
 
 test "# starts a comment straight after a word, in all four files" with scenarios {
-  with_tool(() => {
-    write_file("cy/alphabet.txt", "{samples.alphabet_file}#the letters\n")
-    write_file("cy/mutations.txt", "letter soft# one column\nd dd#as in ddesg\n")
-    write_file("cy/words.txt", "y article fixed\ndesg noun fem# desk\n")
-    source = """
+  files = Files {
+    alphabet: "{grammars.basic.alphabet}#the letters\n",
+    mutations: "letter soft# one column\nd dd#as in ddesg\n",
+    words: "y article fixed\ndesg noun fem# desk\n",
+    rules: """
       feminine-noun: expect soft on noun fem#singular
         if -1 is article#y
         because See this.# private remark
-      """
-    write_file("cy/rules.txt", source)
+      """,
+  }
+
+  with_grammar(files, () => {
     stdout = """
       stdin:1:3: desg -> ddesg
         y [desg]
@@ -881,7 +731,7 @@ test "# starts a comment straight after a word, in all four files" with scenario
 }
 
 test "a report leaves out direction marks, but its columns count them" with scenarios {
-  with_pasted(() => {
+  with_grammar(grammars.pasted, () => {
     stdout = """
       stdin:1:1: yn -> yng
         [yn] Caerdydd.
@@ -901,17 +751,18 @@ test "a report leaves out direction marks, but its columns count them" with scen
   })
 }
 
-// A grammar with these names for its one rule and for the tag of the verb "cân".
-fn with_accents(tag: Str, rule: Str, scene: fn()) {
-  with_tool(() => {
-    write_file("cy/words.txt", "dwy number\ncân noun fem\ncân verb {tag}\n")
-    write_file("cy/rules.txt", "{rule}: expect soft on noun\n  if -1 is number\n")
-    scene()
-  })
+// A grammar with these names for the tag of the verb "cân" and for its one rule.
+fn grammar_naming(tag: Str, rule: Str) -> Files {
+  Files {
+    ..grammars.basic,
+    words: "dwy number\ncân noun fem\ncân verb {tag}\n",
+    rules: "{rule}: expect soft on noun\n  if -1 is number\n",
+  }
 }
 
 test "a name's accent may be a separate character, and is printed joined" with scenarios {
-  with_accents(each("lle\u{302}n", "llên"), each("ar-o\u{302}l-dwy", "ar-ôl-dwy"), () => {
+  files = grammar_naming(each("lle\u{302}n", "llên"), each("ar-o\u{302}l-dwy", "ar-ôl-dwy"))
+  with_grammar(files, () => {
     stdout = """
       stdin:1:5: cân -> gân
         dwy [cân]
@@ -929,7 +780,7 @@ test "a name's accent may be a separate character, and is printed joined" with s
 }
 
 test "a name with other capitals or without its accent is another name" with scenarios {
-  with_accents("lle\u{302}n", "a", () => {
+  with_grammar(grammar_naming("lle\u{302}n", "a"), () => {
     tag = each("llen", "Llên", "llÊn", "llén")
     expect run_command("check --without {tag} cy in")
       == refusal("--without: no line of the word list has the tag '{tag}'")
@@ -937,8 +788,12 @@ test "a name with other capitals or without its accent is another name" with sce
 }
 
 test "two rules can't have names that differ only in how they were typed" with scenarios {
-  with_tool(() => {
-    write_file("cy/rules.txt", "ar-ôl-dwy: keep noun\nar-o\u{302}l-dwy: expect soft on noun\n")
+  files = Files {
+    ..grammars.basic,
+    rules: "ar-ôl-dwy: keep noun\nar-o\u{302}l-dwy: expect soft on noun\n",
+  }
+
+  with_grammar(files, () => {
     expect run_command("check cy in")
       == refusal("cy/rules.txt:2: the rule on line 1 is already called 'ar-ôl-dwy'")
   })
