@@ -165,3 +165,36 @@ pub const pasted = Files {
       if +1 begins ng-
     """,
 }
+
+// Has words of many kinds, and leaves the rules to each test.
+pub const no_rules = Files {
+  alphabet: full_alphabet,
+  mutations: table_without_ll + "\nll l . .",
+  words: """
+    y article fixed
+    'r article fixed
+    ei his fixed
+    ei her fixed
+    fy my fixed
+    a conj fixed
+    ac conj fixed
+    i prep fixed
+    hi pronoun fixed
+    mae verb fixed
+    cath noun fem
+    chwaer noun fem
+    llong noun fem
+    gardd noun fem
+    gêm noun fem fixed
+    cân noun fem
+    cân verb
+    ci noun masc
+    tŷ noun masc
+    mawr adj
+    du adj
+    glas adj
+    glas noun masc
+    Pen-y-Bont place
+    """,
+  rules: "",
+}

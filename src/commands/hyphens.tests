@@ -48,6 +48,30 @@ test "an address is one word, whichever of its lines has the @" with scenarios {
   })
 }
 
+test "lines are joined at a hyphen even if a mark starts the next one" with scenarios {
+  files = Files {
+    ..grammars.no_rules,
+    rules: """
+      feminine: expect soft on noun fem
+        if -1 is article
+      and-vowel: write "ac" for "a"
+        if +1 begins i-
+      """,
+  }
+
+  with_grammar(files, () => {
+    input = "papur.cymru/stori-\n?tud=a i hi. Mae\u{ad}\n'r cath\n"
+    stdout = """
+      stdin:3:4: cath -> gath
+        Mae\u{ad}'r [cath]
+        feminine (rules.txt:1)
+
+      """
+    stderr = "1 suggestion in 6 words (1 unknown)\n"
+    expect run_command("check cy", input: input) == CommandResult { exit_code: 1, stdout, stderr }
+  })
+}
+
 test "half a word isn't corrected after a mark or a blank line" with scenarios {
   with_grammar(grammars.pasted, () => {
     write_file("one.txt", "> y Rhondd-\n> a i Fangor.\ny Rhondd-\n\na i'r cath. Rhondd-\n")

@@ -38,6 +38,35 @@ test "a suggestion changes nothing after the first letter" with scenarios {
   })
 }
 
+test "a suggestion keeps the writer's capitals and accents, and a place needs its capital"
+    with scenarios {
+  files = Files {
+    ..grammars.no_rules,
+    rules: """
+      after-i: expect soft on noun|place
+        if -1 is prep
+      """,
+  }
+
+  with_grammar(files, () => {
+    input = "i\r\nPen-y-Bont. i pen-y-bont. I TŶ. i ty\u{302}. i\r\n\r\ncath\r\n"
+    stdout = """
+      stdin:2:1: Pen-y-Bont -> Ben-y-Bont
+        i [Pen-y-Bont].
+        after-i (rules.txt:1)
+      stdin:2:29: TŶ -> DŶ
+        I [TŶ].
+        after-i (rules.txt:1)
+      stdin:2:35: ty\u{302} -> dy\u{302}
+        i [ty\u{302}].
+        after-i (rules.txt:1)
+
+      """
+    stderr = "3 suggestions in 10 words (1 unknown)\n"
+    expect run_command("check cy", input: input) == CommandResult { exit_code: 1, stdout, stderr }
+  })
+}
+
 test "an article with no slips exits with 0" with scenarios {
   with_grammar(grammars.basic, () => {
     expect run_command("check cy", input: "Y llong, y chwaer, y cathod, y. Cath")

@@ -117,6 +117,39 @@ test "a word that's only literary is still known, corrected and looked at" with 
   })
 }
 
+test "a word that two options would empty keeps the reading with the later tag" with scenarios {
+  files = Files {
+    ..grammars.no_rules,
+    words: """
+      i prep fixed
+      bun noun fem literary
+      tâl noun masc rare
+      tâl verb literary
+      """,
+    rules: """
+      after-i: expect soft on noun
+        if -1 is prep
+      """,
+  }
+
+  with_grammar(files, () => {
+    input = "i bun. i tâl.\n"
+    stdout = """
+      stdin:1:3: bun -> fun
+        i [bun].
+        after-i (rules.txt:1)
+      stdin:1:10: tâl -> dâl
+        i [tâl].
+        after-i (rules.txt:1)
+        tâl is not "tâl" verb literary, by --without literary
+
+      """
+    stderr = "2 suggestions in 4 words (0 unknown)\n"
+    expect run_command("check --without literary --without rare cy", input: input)
+      == CommandResult { exit_code: 1, stdout, stderr }
+  })
+}
+
 test "--without refuses a tag that's on no line of the word list" with scenarios {
   with_grammar(grammars.literary, () => {
     tag = each("Rare", "punctuation", "soft", "rare|verb")
