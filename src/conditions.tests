@@ -1,3 +1,4 @@
+import ./lines { mistake_in }
 import ./samples
 
 fn condition_of(source: Str) -> Condition {
@@ -45,27 +46,28 @@ test "a word that may or may not be skipped is tried both ways" {
   expect holds_in("cath las du", "if -1 may be {each("fem", "masc")} skipping adj")
 }
 
-fn mistake_in(source: Str) -> Text {
-  _ = condition_of(source) catch mistake { return mistake.message }
-  "accepted"
-}
-
 test "mistakes in a condition are explained" {
-  expect mistake_in(each("if", "if -1 noun", "if -1 may noun"))
-    == "expected a position, and then 'is', 'may be' or 'cannot be', or '+1 begins'"
-  expect mistake_in("if next is noun") == "'next' isn't a position, such as -1 or +2"
-  expect mistake_in("if 9999999999 is noun") == "'9999999999' isn't a position, such as -1 or +2"
-  expect mistake_in("if 0 is noun skipping adj")
-    == "position 0 is the word itself, so there's nothing to skip"
-  expect mistake_in("if -1 is noun skipping") == "expected something to match, such as a tag"
+  expect mistake_in(condition_of, each("if", "if -1 noun", "if -1 may noun"))
+    == "1: expected a position, and then 'is', 'may be' or 'cannot be', or '+1 begins'"
+  expect mistake_in(condition_of, "if next is noun")
+    == "1: 'next' isn't a position, such as -1 or +2"
+  expect mistake_in(condition_of, "if 9999999999 is noun")
+    == "1: '9999999999' isn't a position, such as -1 or +2"
+  expect mistake_in(condition_of, "if 0 is noun skipping adj")
+    == "1: position 0 is the word itself, so there's nothing to skip"
+  expect mistake_in(condition_of, "if -1 is noun skipping")
+    == "1: expected something to match, such as a tag"
 }
 
 test "'begins' is only about the next word, and only about letters" {
-  expect mistake_in("if {each("+1", "1")} begins not ng-|m- not A-") == "accepted"
-  expect mistake_in(
+  expect mistake_in(condition_of, "if {each("+1", "1")} begins not ng-|m- not A-") == "accepted"
+  elsewhere =
     each("if -1 begins m-", "if 0 begins m-", "if +2 begins m-", "if +1 begins m- skipping adj")
-  ) == "'begins' only looks at the next word; use +1, without 'skipping'"
-  expect mistake_in("if +1 begins {each("noun", `"ci"`, "soft", "m-|noun", "m- not noun")}")
-    == "'begins' takes only letters, such as ng-, and sets of letters"
-  expect mistake_in("if +1 begins") == "expected something to match, such as a tag"
+  expect mistake_in(condition_of, elsewhere)
+    == "1: 'begins' only looks at the next word; use +1, without 'skipping'"
+  expect mistake_in(
+    condition_of,
+    "if +1 begins {each("noun", `"ci"`, "soft", "m-|noun", "m- not noun")}",
+  ) == "1: 'begins' takes only letters, such as ng-, and sets of letters"
+  expect mistake_in(condition_of, "if +1 begins") == "1: expected something to match, such as a tag"
 }

@@ -1,11 +1,4 @@
-import ./samples
-
-// The first tag of each reading that's left.
-fn remaining(text: Str, rules_file: Str) -> Text {
-  var sentence = samples.sentence(text)
-  run(samples.rules_of(rules_file), edit sentence)
-  sentence.map(word => word.readings.map(reading => reading.entry.tags[0]).join("/")).join(" ")
-}
+import ./samples { remaining }
 
 test "a rule keeps or discards readings where its conditions hold" {
   rule = "a: {each("keep noun", "discard verb")}\nif -1 is article"

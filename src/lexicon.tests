@@ -1,7 +1,10 @@
+import ./lines { mistake_in }
 import ./samples
 
+fn lexicon_of(source: Str) -> Lexicon { parse(source, samples.changes()) }
+
 fn readings_of(written: Str, words_file: Str = samples.words_file) -> List<Text> {
-  parse(words_file, samples.changes()).readings(written).map(reading => reading.describe())
+  lexicon_of(words_file).readings(written).map(reading => reading.describe())
 }
 
 test "a word has a reading for each line and mutation that could spell it" {
@@ -28,7 +31,7 @@ test "a soft hyphen at the end of a listed word doesn't hide it" {
 test "a word is never mutated to nothing" { expect readings_of("", "g noun").is_empty() }
 
 test "a word is found by exactly its tags, in any order" {
-  listed = parse("cath noun fem\ncath verb", samples.changes())
+  listed = lexicon_of("cath noun fem\ncath verb")
   expect listed.find("cath", ["fem", "noun"])?.word == "cath"
   expect listed.find("cath", ["verb", "verb"])?.word == "cath"
   expect listed.find("cath", ["noun"]) is none
@@ -37,18 +40,14 @@ test "a word is found by exactly its tags, in any order" {
 }
 
 test "a word that's listed with and without a capital is found without" {
-  listed = parse(each("Môn noun\nmôn noun", "môn noun\nMôn noun"), samples.changes())
+  listed = lexicon_of(each("Môn noun\nmôn noun", "môn noun\nMôn noun"))
   expect listed.find("môn", ["noun"])?.needs_capital == false
 }
 
-fn mistake_in(source: Str) -> Text {
-  _ = parse(source, samples.changes()) catch mistake { return "{mistake.line}: {mistake.message}" }
-  "accepted"
-}
-
 test "mistakes in the word list are explained" {
-  expect mistake_in("ci noun\ncath") == "2: 'cath' needs a tag, as in: cath noun"
-  expect mistake_in("cath, noun") == "1: 'cath,' isn't one word, or an ending such as 'r"
-  expect mistake_in("gath noun soft") == "1: 'soft' is a mutation, so it can't be a tag"
-  expect mistake_in("ddim not") == "1: 'not' is a keyword, so it can't be a name"
+  expect mistake_in(lexicon_of, "ci noun\ncath") == "2: 'cath' needs a tag, as in: cath noun"
+  expect mistake_in(lexicon_of, "cath, noun")
+    == "1: 'cath,' isn't one word, or an ending such as 'r"
+  expect mistake_in(lexicon_of, "gath noun soft") == "1: 'soft' is a mutation, so it can't be a tag"
+  expect mistake_in(lexicon_of, "ddim not") == "1: 'not' is a keyword, so it can't be a name"
 }

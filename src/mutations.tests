@@ -1,3 +1,5 @@
+import ./lines { mistake_in }
+
 fn table_of(source: Str) -> Table {
   parse(source, alphabet.parse("a c ch d dd g ng h l ll n r rh"))
 }
@@ -36,26 +38,22 @@ test "a word stays as it is where the table has nothing for it" {
   expect changes.apply(radical, "cath") == "cath"
 }
 
-fn mistake_in(source: Str) -> Text {
-  _ = table_of(source) catch mistake { return "{mistake.line}: {mistake.message}" }
-  "accepted"
-}
-
 test "mistakes in the table are explained" {
-  expect mistake_in("# nothing") == "1: the table is empty"
-  expect mistake_in(each("c g", "letter"))
+  expect mistake_in(table_of, "# nothing") == "1: the table is empty"
+  expect mistake_in(table_of, each("c g", "letter"))
     == "1: expected a heading, as in: letter soft nasal aspirate"
-  expect mistake_in("letter soft soft") == "1: the name 'soft' is taken"
-  expect mistake_in("letter radical") == "1: the name 'radical' is taken"
-  expect mistake_in("letter soft\nth d") == "2: 'th' isn't a letter of the alphabet"
-  expect mistake_in("letter soft\nc g\nc g") == "3: 'c' already has a row"
-  expect mistake_in("letter soft nasal\nc g") == "2: expected a cell for each of: soft, nasal"
-  expect mistake_in("letter soft\ng -")
+  expect mistake_in(table_of, "letter soft soft") == "1: the name 'soft' is taken"
+  expect mistake_in(table_of, "letter radical") == "1: the name 'radical' is taken"
+  expect mistake_in(table_of, "letter soft\nth d") == "2: 'th' isn't a letter of the alphabet"
+  expect mistake_in(table_of, "letter soft\nc g\nc g") == "3: 'c' already has a row"
+  expect mistake_in(table_of, "letter soft nasal\nc g")
+    == "2: expected a cell for each of: soft, nasal"
+  expect mistake_in(table_of, "letter soft\ng -")
     == "2: '-' isn't in the alphabet; write . for no change, or (drop) to drop the letter"
 }
 
 test "a cell that only looks empty is a mistake" {
   cell = each("\u{200b}", "\u{feff}\u{2060}")
-  expect mistake_in("letter soft nasal\nd dd {cell}")
+  expect mistake_in(table_of, "letter soft nasal\nd dd {cell}")
     == "2: a cell has only invisible characters; write . for no change, or (drop) to drop the letter"
 }

@@ -64,6 +64,12 @@ pub fn grammar_of(rules_file: Str) -> Grammar {
   Grammar(changes(), word_list(), rules_of(rules_file))
 }
 
+// The first tag of each reading that's left of a sentence's words.
+pub fn remaining(text: Str, rules_file: Str = "", without_tags: [Text] = []) -> Text {
+  left = grammar_of(rules_file).analyze(sentence(text).map(word => word.token), without_tags)
+  left.map(word => word.readings.map(reading => reading.entry.tags[0]).join("/")).join(" ")
+}
+
 pub fn grammar_in(edit rng: Rng, language: Language, rules_file: Str, line_end: Str) -> Grammar {
   letters = alphabet.parse(drawn.as_edited(edit rng, language.alphabet_file(), line_end))
   cells = mutations.parse(drawn.as_edited(edit rng, language.mutations_file(), line_end), letters)
