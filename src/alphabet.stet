@@ -1,7 +1,7 @@
 // The editors' alphabet, which says which runs of characters are one letter.
 import unicode
 import ./lines
-import ./writing
+import ./normalize
 
 pub type Letter = Text where it.size > 0
 
@@ -12,7 +12,7 @@ pub fn parse(source: Str) -> Alphabet {
   var letters = List<Letter>()
   for line in lines.split(source) {
     for field in line.fields {
-      letter = writing.normalize(field)
+      letter = normalize.spelling(field)
       if letter.is_empty() or not letter.char_list().all(char => unicode.is_letter(char)) {
         fail line.mistake("'{field}' isn't a letter; put only spaces between letters")
       }

@@ -1,10 +1,11 @@
 // Decides whether a word is misspelled, given the readings that remain.
 import ./alphabet { Letter }
+import ./capitals
 import ./grammar { Grammar, is_faithful }
 import ./lexicon { Entry, Reading }
+import ./normalize
 import ./rules { Rule }
 import ./words { Word }
-import ./writing
 
 // Each word's suggestion, as it's printed. One can depend on the next, so this works backward.
 pub fn suggest_all(grammar: Grammar, sentence: [Word]) -> List<Text?> {
@@ -28,7 +29,7 @@ pub fn after(suggested: [Text?], at: Size) -> Text? { try suggested.get(at + 1) 
 pub fn suggest(grammar: Grammar, sentence: [Word], at: Size, next: Text?) -> Text? {
   require at < sentence.size
   spec word = sentence[at]
-  spec written = writing.normalize(word.token.text)
+  spec written = normalize.spelling(word.token.text)
 
   claim if word.is_unknown() { result is none }
   claim if result is some(spelling) {
@@ -68,7 +69,7 @@ pub fn suggest(grammar: Grammar, sentence: [Word], at: Size, next: Text?) -> Tex
 
   readings = sentence[at].readings
   wanted = try agreed_spelling(grammar, sentence, at, next, try readings.first())
-  if wanted == writing.normalize(sentence[at].token.text) { return none }
+  if wanted == normalize.spelling(sentence[at].token.text) { return none }
   for reading in readings[1..] {
     if agreed_spelling(grammar, sentence, at, next, reading) != wanted { return none }
   }
@@ -80,7 +81,7 @@ pub fn suggest(grammar: Grammar, sentence: [Word], at: Size, next: Text?) -> Tex
 pub fn suggest_as_typed(grammar: Grammar, sentence: [Word], at: Size, next: Text?) -> Text? {
   require at < sentence.size
   claim if suggest(grammar, sentence, at, next) is some(spelling) {
-    result is some(typed) and (writing.normalize(typed) == spelling or typed == spelling)
+    result is some(typed) and (normalize.spelling(typed) == spelling or typed == spelling)
   } else {
     result is none
   }
@@ -89,10 +90,14 @@ pub fn suggest_as_typed(grammar: Grammar, sentence: [Word], at: Size, next: Text
   word = sentence[at]
   swaps = word.readings.filter_map(reading => swap_for(grammar, sentence, at, next, reading))
   if swaps.is_empty() {
-    writing.respell(word.token.text, spelling, grammar.changes.stem(word.readings[0].entry.word))
+    capitals.for_mutation(
+      word.token.text,
+      spelling,
+      grammar.changes.stem(word.readings[0].entry.word),
+    )
   } else {
     following = sentence.get(at + 1)?.token.text else ""
-    writing.swap_in(word.token.text, spelling, following, swaps.all(swap => swap.needs_capital))
+    capitals.for_swap(word.token.text, spelling, following, swaps.all(swap => swap.needs_capital))
   }
 }
 
@@ -114,7 +119,7 @@ pub proof fn swaps_or_changes_only_the_start(
   spec stem = grammar.changes.stem(reading.entry.word)
   claim grammar.word_list.entries.has(reading.entry)
   claim if reading.entry.spelling(grammar.changes, reading.mutation) returns _ {
-    writing.normalize(word.token.text).ends_with(stem)
+    normalize.spelling(word.token.text).ends_with(stem)
   }
 
   claim if suggest(grammar, sentence, at, next) is some(spelling) {
@@ -131,7 +136,7 @@ pub proof fn swaps_or_changes_only_the_start(
   }
 
   prove grammar.word_list.allows(word.token.text, reading)
-  prove reading.is_spelled(writing.normalize(word.token.text), grammar.changes)
+  prove reading.is_spelled(normalize.spelling(word.token.text), grammar.changes)
   prove reading.entry.word.ends_with(stem)
 }
 
@@ -161,7 +166,7 @@ pub proof fn begins_is_true_once_corrected(
           and word.token.kind == :word
           and not word.is_unknown()
           and grammar.changes.alphabet.first_letter(
-            writing.normalize(suggested[at + 1] else word.token.text)
+            normalize.spelling(suggested[at + 1] else word.token.text)
           ) is some(letter)
           and condition.pattern.matches_letter(letter)
       }
@@ -273,7 +278,7 @@ fn word_named(
 // The first letter of the next word's suggestion, or of that word as written if it has none.
 fn next_letter(grammar: Grammar, sentence: [Word], at: Size, next: Text?) -> Letter? {
   word = try sentence.get(at + 1)
-  grammar.changes.alphabet.first_letter(writing.normalize(next else word.token.text))
+  grammar.changes.alphabet.first_letter(normalize.spelling(next else word.token.text))
 }
 
 // The listed word that a reading should be written as, and whether a rule named it.

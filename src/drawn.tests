@@ -10,7 +10,7 @@ pub data Language {
   entries: List<Entry>,
 }
 
-pub data Entry { word: Text, tags: List<Text>, is_name: Bool = false }
+pub data Entry { word: Text, tags: List<Text>, needs_capital: Bool = false }
 
 pub type Style = lower | capital | headline
 
@@ -68,7 +68,7 @@ fn entries(edit rng: Rng) -> List<Entry> {
     start = pick(edit rng, ["c", "ch", "g", "ng", "l", "ll", "d", "dd", "ŵ", "k"])
     word = start + pick(edit rng, ["an", "an", "lan", "an-lan", ""])
     for _ in 0..1 + rng.below(3) {
-      found.push(Entry { word, tags: tags(edit rng), is_name: rng.chance(0.1) })
+      found.push(Entry { word, tags: tags(edit rng), needs_capital: rng.chance(0.1) })
     }
   }
 
@@ -83,7 +83,7 @@ pub fn Language.add_forms(edit self, edit rng: Rng) {
     original = pick(edit rng, @entries).word
     word: Text = pick(edit rng, ["a", "ac", "gan", "ngan", "chan", "dan-lan", "ŵn", "kan", "'r"])
     for entry in @entries.filter(entry => entry.word == original) {
-      var form = Entry { word, tags: entry.tags, is_name: word != "'r" and rng.chance(0.1) }
+      var form = Entry { word, tags: entry.tags, needs_capital: word != "'r" and rng.chance(0.1) }
       rng.shuffle(edit form.tags)
       if rng.chance(0.9) { @entries.push(form) }
     }
@@ -116,7 +116,7 @@ pub fn Language.mutations_file(self) -> Text {
 pub fn Language.words_file(self) -> Text {
   var file = ""
   for entry in @entries {
-    style: Style = if entry.is_name { :capital } else { :lower }
+    style: Style = if entry.needs_capital { :capital } else { :lower }
     file += "{style.write(entry.word)} {entry.tags.join(" ")}\n"
   }
 
@@ -345,7 +345,7 @@ pub fn Language.readings(self, item: Item) -> List<Reading> {
   }
 
   var found = List<Reading>()
-  for entry in @entries.filter(entry => not entry.is_name or item.style != :lower) {
+  for entry in @entries.filter(entry => not entry.needs_capital or item.style != :lower) {
     if entry.word == item.plain {
       found.push_unique(Reading { entry, mutation: "radical" })
     } else {

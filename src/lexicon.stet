@@ -1,8 +1,9 @@
 // The editors' word list, indexed by every spelling that the table gives each word.
+import ./capitals
 import ./lines { Line }
 import ./mutations { Table, radical }
+import ./normalize
 import ./tokens
-import ./writing
 
 // The tag for a word that never mutates, such as a loanword or a person's name.
 pub const fixed_tag = "fixed"
@@ -10,7 +11,7 @@ pub const fixed_tag = "fixed"
 // The tag that every mark has, without being listed.
 const punctuation_tag = "punctuation"
 
-// A line of the word list.
+// A line of the word list. One that's listed with a capital, as a proper noun is, needs one.
 pub data Entry { word: Text, first_letter: Text?, tags: List<Text>, needs_capital: Bool }
 
 // One way to read a written word. A mutation that doesn't show in the spelling counts as radical.
@@ -52,8 +53,8 @@ pub spec fn Reading.is_spelled(self, spelling: Str, changes: Table) -> Bool {
 // Whether the word list and the table allow this reading of a word as it's written.
 pub spec fn Lexicon.allows(self, written: Str, reading: Reading) -> Bool {
   @entries.has(reading.entry)
-    and reading.is_spelled(writing.normalize(written), @changes)
-    and if reading.entry.needs_capital { writing.has_capital(written) }
+    and reading.is_spelled(normalize.spelling(written), @changes)
+    and if reading.entry.needs_capital { capitals.has_capital(written) }
 }
 
 pub fn Entry.spelling(self, changes: Table, mutation: Str) -> Text {
@@ -86,9 +87,9 @@ pub fn parse(source: Str, changes: Table) -> Lexicon {
 }
 
 spec fn describes(line: Line, entry: Entry, changes: Table) -> Bool {
-  entry.word == writing.normalize(line.fields[0])
-    and entry.tags == line.fields[1..].map(field => writing.normalize_name(field))
-    and entry.needs_capital == writing.has_capital(line.fields[0])
+  entry.word == normalize.spelling(line.fields[0])
+    and entry.tags == line.fields[1..].map(field => normalize.name(field))
+    and entry.needs_capital == capitals.has_capital(line.fields[0])
     and entry.first_letter == changes.alphabet.first_letter(entry.word)
 }
 
@@ -96,7 +97,7 @@ fn parse_entry(line: Line, changes: Table) -> Entry {
   claim if succeeds { describes(line, result, changes) }
 
   written = line.fields[0]
-  word = writing.normalize(written)
+  word = normalize.spelling(written)
   if not tokens.is_one_word(word.trim_prefix("'")) {
     fail line.mistake("'{written}' isn't one word, or an ending such as 'r")
   }
@@ -111,7 +112,7 @@ fn parse_entry(line: Line, changes: Table) -> Entry {
   }
 
   first_letter = changes.alphabet.first_letter(word)
-  Entry { word, first_letter, tags, needs_capital: writing.has_capital(written) }
+  Entry { word, first_letter, tags, needs_capital: capitals.has_capital(written) }
 }
 
 fn Lexicon.add(edit self, entry: Frozen<Entry>, changes: Table) {
@@ -167,8 +168,8 @@ fn index_reading(edit by_spelling: Index, key: Text, take added: Reading) {
 pub fn Lexicon.readings(self, written: Str) -> List<Reading> {
   claim every reading: Reading { result.has(reading) == @allows(written, reading) }
 
-  listed = @by_spelling.get(writing.normalize(written)) else return []
-  listed.filter(reading => not reading.entry.needs_capital or writing.has_capital(written))
+  listed = @by_spelling.get(normalize.spelling(written)) else return []
+  listed.filter(reading => not reading.entry.needs_capital or capitals.has_capital(written))
 }
 
 // Whether a rule may name this tag.
@@ -211,7 +212,7 @@ pub fn Entry.lists(self, word: Str, tags: [Text]) -> Bool {
 }
 
 pub fn punctuation(mark: Str) -> Reading {
-  word = writing.normalize(mark)
+  word = normalize.spelling(mark)
   entry = Entry { word, first_letter: none, tags: [punctuation_tag], needs_capital: false }
   Reading { entry: Frozen.of(entry), mutation: radical }
 }

@@ -14,7 +14,9 @@ test "a word has a reading for each line and mutation that could spell it" {
   expect readings_of("Fôn") == [`"bôn" noun masc soft`, `"môn" place soft`]
 }
 
-test "a name is only found with a capital" { expect readings_of("fôn") == [`"bôn" noun masc soft`] }
+test "a proper noun is only found with a capital" {
+  expect readings_of("fôn") == [`"bôn" noun masc soft`]
+}
 
 test "a spelling that the table can't give is unknown" {
   expect readings_of(each("ghwaer", "êm", "can", "cathod")).is_empty()

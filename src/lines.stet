@@ -1,6 +1,8 @@
 // What the editors' files have in common: lines of fields, comments, and mistakes to report.
 import unicode
-import ./writing
+import ./characters
+import ./line_endings
+import ./normalize
 
 // Something that an editor has to mend in one of the files.
 pub data Mistake { line: Int, message: Text }
@@ -12,13 +14,13 @@ pub fn Line.mistake(self, message: Str) -> Mistake { Mistake { line: @number, me
 
 // Reads the name of a tag, a mutation, a set or a rule, and refuses one that a rule could misread.
 pub fn Line.name(self, field: Str) -> Text {
-  claim if succeeds { result == writing.normalize_name(field) }
+  claim if succeeds { result == normalize.name(field) }
 
   if field is "not" | "skipping" {
     fail @mistake("'{field}' is a keyword, so it can't be a name")
   }
 
-  name = writing.normalize_name(field)
+  name = normalize.name(field)
   if not name.split('-').all(is_alphanumeric) {
     fail @mistake("'{field}' can't be a name; use letters and digits, joined by hyphens")
   }
@@ -38,13 +40,13 @@ fn is_alphanumeric(text: Str) -> Bool {
 }
 
 fn is_accent(char: Char) -> Bool {
-  unicode.category(char) == :nonspacing_mark and not writing.is_invisible(char)
+  unicode.category(char) == :nonspacing_mark and not characters.is_invisible(char)
 }
 
 // Splits each line at its spaces. A # starts a comment wherever it stands.
 pub fn split(source: Str) -> List<Line> {
   var found = List<Line>()
-  for index, text in writing.split_lines(source) {
+  for index, text in line_endings.split_lines(source) {
     fields = unicode.words(text.cut('#').0)
     if not fields.is_empty() { found.push(Line { number: index + 1, fields }) }
   }

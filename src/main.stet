@@ -7,10 +7,10 @@ import ./grammar { Grammar }
 import ./lexicon
 import ./lines { Mistake }
 import ./mutations
+import ./normalize
 import ./report
 import ./rules
 import ./tokens { Token }
-import ./writing
 
 // Checks the initial mutations in Welsh articles against the editors' own rules.
 // Both commands take --without TAG, which leaves out the readings that have that tag.
@@ -57,7 +57,7 @@ fn load_grammar(folder: cli.File) -> Grammar {
 }
 
 fn unwanted_tags(without: [Text], grammar: Grammar) -> List<Text> {
-  tags = without.map(tag => writing.normalize_name(tag))
+  tags = without.map(tag => normalize.name(tag))
   if tags.first_where(tag => not grammar.word_list.lists_tag(tag)) is some(unlisted) {
     fail BadInput { message: "--without: no line of the word list has the tag '{unlisted}'" }
   }

@@ -168,7 +168,7 @@ fn Model.with_capitals(self, at: Int, swapped: Str, listed: [Entry]) -> Text {
   is_single_capital = item.style == :capital and item.plain.char_count() == 1
   deciding = @words.get(if is_single_capital { at + 1 } else { at })
   if deciding?.item.style == :headline { return unicode.upper(swapped) }
-  if item.style == :lower and listed.any(entry => not entry.is_name) { return swapped }
+  if item.style == :lower and listed.any(entry => not entry.needs_capital) { return swapped }
   if swapped == "'r" { "'R" } else { drawn.Style.capital.write(swapped) }
 }
 

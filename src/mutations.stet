@@ -1,7 +1,7 @@
 // The editors' table of mutations: how each one changes a word's first letter.
 import ./alphabet { Alphabet }
 import ./lines { Line, Mistake }
-import ./writing
+import ./normalize
 
 // The name for no change at all. It can stand wherever one of the table's mutations can.
 pub const radical = "radical"
@@ -30,7 +30,7 @@ pub fn parse(source: Str, alphabet: Alphabet) -> Table {
   names = parse_heading(heading)
   var replacements = Map<Text, Map<Text, Text>>()
   for row in rows[1..] {
-    letter = writing.normalize(row.fields[0])
+    letter = normalize.spelling(row.fields[0])
     if not alphabet.has(letter) {
       fail row.mistake("'{letter}' isn't a letter of the alphabet")
     }
@@ -77,7 +77,7 @@ fn parse_cells(row: Line, names: [Text], alphabet: Alphabet) -> Map<Text, Text> 
   var by_mutation = Map<Text, Text>()
   for column, cell in cells {
     if cell == unchanged_cell { continue }
-    replacement = if cell == dropped_cell { "" } else { writing.normalize(cell) }
+    replacement = if cell == dropped_cell { "" } else { normalize.spelling(cell) }
     if replacement.is_empty() and cell != dropped_cell {
       fail row.mistake("a cell has only invisible characters; {cell_advice}")
     }

@@ -2,7 +2,7 @@
 import ./lexicon { Lexicon, Reading }
 import ./lines { Line }
 import ./mutations { Table }
-import ./writing
+import ./normalize
 
 pub type Feature = tag(Text) | word(Text) | first_letter(Text) | mutation(Text)
 
@@ -95,7 +95,7 @@ pub fn Vocabulary.pattern(self, line: Line, fields: [Str]) -> Pattern {
 fn Vocabulary.choices(self, line: Line, field: Str) -> List<Feature> {
   var choices = List<Feature>()
   for text in field.split('|') {
-    if @sets.get(writing.normalize_name(text)) is some(members) {
+    if @sets.get(normalize.name(text)) is some(members) {
       for member in members { choices.push_unique(member) }
     } else {
       choices.push_unique(@feature(line, text))
@@ -112,7 +112,7 @@ fn Vocabulary.feature(self, line: Line, text: Str) -> Feature {
 
   if @quoted_word(line, text) is some(word) { return :word(word) }
   if text.strip_suffix("-") is some(start) {
-    letter = writing.normalize(start)
+    letter = normalize.spelling(start)
     if not @changes.alphabet.has(letter) {
       fail line.mistake("'{start}' isn't a letter of the alphabet")
     }
@@ -120,7 +120,7 @@ fn Vocabulary.feature(self, line: Line, text: Str) -> Feature {
     return :first_letter(letter)
   }
 
-  name = writing.normalize_name(text)
+  name = normalize.name(text)
   if @changes.has(name) { return :mutation(name) }
   if @word_list.has_tag(name) { return :tag(name) }
   fail line.mistake("'{text}' isn't a tag, a mutation or an earlier set")
@@ -128,7 +128,7 @@ fn Vocabulary.feature(self, line: Line, text: Str) -> Feature {
 
 // The listed word that's between quotes, or none if there are no quotes.
 pub fn Vocabulary.quoted_word(self, line: Line, text: Str) -> Text? {
-  word = writing.normalize(try text.strip_prefix("\"")?.strip_suffix("\""))
+  word = normalize.spelling(try text.strip_prefix("\"")?.strip_suffix("\""))
   if not @word_list.has_word(word) { fail line.mistake("{text} isn't in the word list") }
   word
 }

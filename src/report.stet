@@ -1,10 +1,10 @@
 // What the commands print.
 import printf
+import ./characters
 import ./corrections
 import ./grammar { Grammar }
 import ./rules { Rule }
 import ./words { Removal, Word }
-import ./writing
 
 const excerpt_reach = 4  // how many words and marks are quoted on each side
 
@@ -72,7 +72,7 @@ fn explain(grammar: Grammar, sentence: [Word], at: Size, next: Text?) -> Set<Tex
   neighbors = conditions.flat_map(condition => copy condition.words_seen(sentence, at))
   var reasons = Set.of(asking.map(cite))
   for word in [sentence[at]] + neighbors {
-    name = writing.without_invisibles(word.token.text)  // so that no two lines look the same
+    name = characters.without_invisibles(word.token.text)  // so that no two lines look the same
     for removal in word.removed {
       reasons.add("{name} is {describe_removal(removal, grammar.rules)}")
     }
@@ -118,7 +118,7 @@ fn cite(rule: Rule) -> Text {
 fn place(file: Str, word: Word) -> Text { "{file}:{word.token.line}:{word.token.column}" }
 
 // An article's own text. A direction mark would be printed as U+FFFD, and spoil a copied word.
-fn quote(written: Str) -> Text { writing.without_direction_marks(written) }
+fn quote(written: Str) -> Text { characters.without_direction_marks(written) }
 
 // Articles come from anyone, so they mustn't be able to send commands to the terminal.
 fn add_line(edit output: Text, line: Str) { output.add(printf.replace_control_chars(line) + "\n") }

@@ -4,9 +4,9 @@ import ./conditions { Condition }
 import ./lexicon { Lexicon, Reading }
 import ./lines { Line }
 import ./mutations { Table }
+import ./normalize
 import ./patterns { Pattern, Vocabulary }
 import ./words { Word }
-import ./writing
 
 pub data Rule {
   name: Text,
@@ -74,7 +74,7 @@ fn parse_heading(line: Line, changes: Table, vocabulary: Vocabulary) -> Rule {
     [_, "keep", ..] => (Action.keep, line.fields[2..])
     [_, "discard", ..] => (Action.discard, line.fields[2..])
     [_, "expect", written, "on", ..] => {
-      mutation = writing.normalize_name(written)
+      mutation = normalize.name(written)
       if not changes.has(mutation) { fail line.mistake("'{mutation}' isn't in the table") }
       (Action.expect_mutation(mutation), line.fields[4..])
     }

@@ -1,6 +1,7 @@
 // Splits an article into sentences of words and punctuation marks.
 import unicode
-import ./writing
+import ./characters
+import ./line_endings
 
 pub data Token {
   text: Text,
@@ -21,8 +22,8 @@ pub type Kind = word | half | mark
 // line break, since paragraphs may be wrapped.
 pub fn each_sentence<E>(article: Str, handle: fn([Token]) fails E) {
   var sentence = List<Token>(), passage = Passage {}, number = 0, follows_first_half = false
-  for paragraph in article.split_text(writing.paragraph_separator) {
-    texts = writing.split_lines(paragraph)
+  for paragraph in article.split_text(line_endings.paragraph_separator) {
+    texts = line_endings.split_lines(paragraph)
     for at, text in texts {
       number += 1
       line = passage.add_line(text, number)
@@ -106,7 +107,7 @@ fn Passage.add_line(edit self, source: Str, number: Int) -> Line {
   (written, margin) = unicode.split_suffix_where(rest, looks_blank)
   start = @shown.size
   for char in written.chars {
-    if not writing.is_invisible(char) {
+    if not characters.is_invisible(char) {
       @shown.push(char)
       @places.push(@typed.size)
     }
@@ -115,7 +116,7 @@ fn Passage.add_line(edit self, source: Str, number: Int) -> Line {
   }
 
   var line = Line { number, indent: indent.char_count(), start, end: @shown.size, hyphen: none }
-  if @shown[start..].last() is some(last) and writing.is_hyphen(last) {
+  if @shown[start..].last() is some(last) and characters.is_hyphen(last) {
     line.hyphen = :hard
   } else if has_soft_break(margin) {
     line.hyphen = :soft
@@ -125,11 +126,11 @@ fn Passage.add_line(edit self, source: Str, number: Int) -> Line {
   line
 }
 
-fn looks_blank(char: Char) -> Bool { char.is_space() or writing.is_invisible(char) }
+fn looks_blank(char: Char) -> Bool { char.is_space() or characters.is_invisible(char) }
 
 // Whether a soft hyphen comes before any space, in a line's margin.
 fn has_soft_break(margin: Str) -> Bool {
-  unicode.split_prefix_where(margin, writing.is_invisible).0.contains(writing.soft_hyphen)
+  unicode.split_prefix_where(margin, characters.is_invisible).0.contains(characters.soft_hyphen)
 }
 
 fn Passage.tokens(self) -> List<Token> { @spans().map(((start, end)) => @token(start, end)) }
@@ -146,7 +147,7 @@ fn Passage.token(self, start: Int, end: Int) -> Token {
       text.push_char(char)
     }
 
-    if line.hyphen == :soft and line.end < end { text += writing.soft_hyphen }
+    if line.hyphen == :soft and line.end < end { text += characters.soft_hyphen }
   }
 
   (first, last) = (lines[0], lines[lines.size - 1])
@@ -207,7 +208,7 @@ fn Passage.word_end(self, start: Int) -> Int {
     if is_joiner(char) and @shown.get(at + 1) is some(next) and is_word_char(next) { continue }
 
     // Half a word keeps its hyphen, so that the "cath-" of "cathod" isn't taken for "cath".
-    is_half = writing.is_hyphen(char) and @lines[@line_index(at)].end == at + 1
+    is_half = characters.is_hyphen(char) and @lines[@line_index(at)].end == at + 1
     return if is_half { at + 1 } else { at }
   }
 
@@ -215,11 +216,11 @@ fn Passage.word_end(self, start: Int) -> Int {
 }
 
 fn is_word_char(char: Char) -> Bool {
-  if writing.is_apostrophe(char) { return false }  // Unicode counts one of them as a letter.
+  if characters.is_apostrophe(char) { return false }  // Unicode counts one of them as a letter.
   unicode.is_letter(char) or unicode.is_digit(char) or unicode.category(char) == :nonspacing_mark
 }
 
 // The . and _ are for names such as papur.cymru.
 fn is_joiner(char: Char) -> Bool {
-  writing.is_apostrophe(char) or writing.is_hyphen(char) or char is '.' | '_'
+  characters.is_apostrophe(char) or characters.is_hyphen(char) or char is '.' | '_'
 }

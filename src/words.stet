@@ -1,9 +1,9 @@
 // A word in a sentence, with the readings that it may still have.
 import unicode
+import ./characters
 import ./lexicon { Lexicon, Reading }
 import ./patterns { Pattern }
 import ./tokens { Token }
-import ./writing
 
 pub type Word {
   pub readonly token: Token,
@@ -115,7 +115,8 @@ fn Word.new(take token: Token, word_list: Lexicon) -> Word {
 
 // Where a listed ending begins, such as the 'r of "mae'r". Only the last apostrophe can begin one.
 fn find_ending(written: Str, word_list: Lexicon) -> Size? {
-  (at, _) =
-    try unicode.char_indices(written).list().last_where(((_, char)) => writing.is_apostrophe(char))
+  (at, _) = try unicode.char_indices(written)
+    .list()
+    .last_where(((_, char)) => characters.is_apostrophe(char))
   if word_list.readings(written[at..]).is_empty() { none } else { at }
 }
