@@ -260,7 +260,7 @@ fn Article.add(edit self, edit rng: Rng, plain: Str, style: Style = :lower, is_m
   @sentences[@sentences.size - 1].push(item)
 }
 
-// A word may be broken after a hyphen, or between two letters with a soft one.
+// A word may be wrapped after a hyphen, or between two letters with a soft one.
 fn wrapped(edit rng: Rng, typed: Str) -> Text {
   var text = "", previous: Char = ' '
   for char in typed.chars {

@@ -25,7 +25,7 @@ test "compounds, numbers and addresses stay whole" {
   expect is_one_word(word)
 }
 
-test "a word that's broken over two lines is one word, and keeps its hyphen" {
+test "a wrapped word is one token and a broken one is two, and both keep their hyphen" {
   expect sentences("y cath-\nod -\nci") == ["y cath-od - ci"]
   expect sentences("y cath- \t\r\nod") == ["y cath-od"]
   expect sentences("cath-\n(od) cath-\n\nod") == ["cath- ( od ) cath-", "od"]
@@ -36,7 +36,7 @@ test "an address goes on after any of its hyphens, even one that's beside a mark
   expect sentences("at {wrapped}, y") == ["at {wrapped.replace("\n", "")} , y"]
 }
 
-test "an address that's broken anywhere else stays in pieces" {
+test "an address stays in pieces at any other line break" {
   expect sentences("p.cymru/\ntud=a") == ["p.cymru / tud = a"]
   expect sentences("p.cymru/a\ntud=a") == ["p.cymru/a tud = a"]
   expect sentences("> p.cymru/a-\n> tud=a") == ["> p.cymru/a- > tud = a"]
@@ -47,7 +47,7 @@ test "marks and phrases aren't words" {
   expect not is_one_word(each("", ",", "dau air", "ayb.", "'r"))
 }
 
-test "each half of a split word knows its column" {
+test "a word and the ending that's split off it each know their column" {
   (head, ending) = tokens_of("  tŷ’r")[0].split_at(3)
   expect (head.text, head.column, head.follows_space) == ("tŷ", 3, true)
   expect (ending.text, ending.column, ending.follows_space) == ("’r", 5, false)
@@ -123,7 +123,7 @@ fn jumble(edit rng: Rng) -> Text {
   text
 }
 
-// Breaks a line after some of the hyphens that are inside its words. Also gives the line and
+// Wraps a line after some of the hyphens that are inside its words. Also gives the line and
 // column to which each character has moved.
 fn wrap(edit rng: Rng, unwrapped: Str) -> (Text, List<(Int, Int)>) {
   whole = tokens_of(unwrapped)

@@ -29,12 +29,12 @@ test "a word that wraps just before or inside its ending is read as on one line"
   expect counts(wrapped).replace("\u{ad}", "") == "mae:1 'r:1"
 }
 
-test "a second half may itself wrap, or be cut again" {
+test "a second half may itself wrap, or be broken again" {
   expect counts("y-\n> ca\u{ad}\nth ddu") == "y-:0 >:1 ca\u{ad}th:0 ddu:1"
   expect counts("y-\n> y-\n> cath ddu") == "y-:0 >:1 y-:0 >:1 cath:0 ddu:1"
 }
 
-test "a dash that stands apart, or is two hyphens, doesn't cut a word" {
+test "a dash that stands apart, or is two hyphens, doesn't break a word" {
   expect counts("ci{each(" -", "--", "–")}\n\ncath").ends_with(" cath:1")
 }
 

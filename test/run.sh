@@ -57,9 +57,9 @@ awk 'BEGIN { for (i = 0; i < 200000; i++) printf "a," }' > commas
 expect_exit 0 timeout 30 "$PROGRAM" check "$project/welsh" commas
 expect_text err '0 suggestions in 200,000 words (0 unknown)'
 
-# So would going back over a word for each line that it's broken on.
-awk 'BEGIN { for (i = 0; i < 1000000; i++) print "a-" }' > broken
-expect_exit 0 timeout 30 "$PROGRAM" check "$project/welsh" broken
+# So would going back over a word for each line that it wraps onto.
+awk 'BEGIN { for (i = 0; i < 1000000; i++) print "a-" }' > wrapped
+expect_exit 0 timeout 30 "$PROGRAM" check "$project/welsh" wrapped
 expect_text err '0 suggestions in 1 word (1 unknown)'
 
 # So would looking for an address again on each line, when only the last has its @.

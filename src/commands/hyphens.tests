@@ -4,13 +4,13 @@ import ../main { with_grammar }
 import ./grammars { Files }
 import ./welsh { expect_in_welsh }
 
-test "the second half of a broken word isn't taken for a word" with scenarios {
+test "the end of a wrapped word isn't taken for a word" with scenarios {
   // "Gwely" (bed) doesn't end in the article, nor "rhoddi" (to give) in a preposition.
   line_break = each("-\n", "\u{ad}\n", "- \r\n  ")
   expect_in_welsh("Dyma wel{line_break}y mam. Mae'n rhodd{line_break}i Cymru ar y map.", "")
 }
 
-test "a reason is given once, even if one of its words is broken" with scenarios {
+test "a reason is given once, even if one of its words is wrapped" with scenarios {
   files = Files { ..grammars.basic, rules: "a: keep adj\nb: expect soft on adj\nif -1 is adj" }
   with_grammar(files, () => {
     expect run_command("check cy", input: "glas gl\u{ad}\nas").stdout.count("as is not") == 1

@@ -4,7 +4,7 @@ import ../main { with_grammar }
 import ./grammars
 import ./welsh { expect_in_welsh }
 
-test "invisible characters don't cut a word in two" with scenarios {
+test "invisible characters don't make two words of one" with scenarios {
   word = each("cath\u{ad}\u{200b}od", "cath-\u{ad}fach", "cath-\u{200b}\nod", "cath\u{ad}-\nod")
   expect_in_welsh("i'r {word}", "")
   expect_in_welsh("Mae\u{ad}'r cân", "cân -> gân")
