@@ -37,9 +37,9 @@ pub fn Condition.holds(self, sentence: [Word], at: Size, next_letter: Letter? = 
     :must_be => not @can_end(:missed, sentence, nearest)
       and not @can_end(:unknown, sentence, nearest)
       and not @can_end(:edge, sentence, nearest)
-    :begins => sentence.get(at + 1) is some(next)
-      and next.token.kind == :word
-      and not next.is_unknown()
+    :begins => sentence.get(at + 1) is some(next_word)
+      and next_word.token.kind == :word
+      and not next_word.is_unknown()
       and next_letter is some(letter)
       and @pattern.matches_letter(letter)
   }

@@ -7,7 +7,7 @@ import ./tokens { Token }
 // The suggestion for the last word.
 fn suggested(text: Str, rules_file: Str) -> Text? {
   sentence = samples.sentence(text)
-  suggest(samples.grammar_of(rules_file), sentence, sentence.size - 1, none)
+  Context(samples.grammar_of(rules_file), sentence, sentence.size - 1, suggested: []).suggest()
 }
 
 const feminine = "a: expect soft on noun fem\nif -1 is article\n"
@@ -136,9 +136,9 @@ test "each 'begins' still holds when the corrected words are looked up afresh" (
     for at, suggestion in found {
       if suggestion is none { continue }
       behind =
-        rules_behind(grammar, sentence, at, after(found, at)).flat_map(rule => rule.conditions)
+        Context(grammar, sentence, at, found).rules_behind().flat_map(rule => rule.conditions)
       for condition in behind.filter(condition => condition.verb == :begins) {
-        expect condition.holds(taken, at, next_letter(grammar, taken, at, none))
+        expect condition.holds(taken, at, Context(grammar, taken, at, suggested: []).next_letter())
       }
     }
   })

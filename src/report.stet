@@ -1,7 +1,7 @@
 // What the commands print.
 import printf
 import ./characters
-import ./corrections
+import ./corrections { Context }
 import ./grammar { Grammar }
 import ./rules { Rule }
 import ./words { Removal, Word }
@@ -38,8 +38,8 @@ pub fn suggestions(file: Str, sentence: [Word], grammar: Grammar, edit totals: T
     totals.suggestions += 1
     add_line(edit output, "{place(file, word)}: {change(word, corrected)}")
     add_line(edit output, "  {excerpt(sentence, at)}")
-    next = corrections.after(suggested, at)
-    for line in explain(grammar, sentence, at, next) { add_line(edit output, "  {line}") }
+    context = Context(grammar, sentence, at, suggested)
+    for line in explain(context) { add_line(edit output, "  {line}") }
   }
 
   output
@@ -66,20 +66,22 @@ fn excerpt(sentence: [Word], at: Size) -> Text {
 
 // The rules that ask for a correction, and then whatever removed a reading of this word or of a
 // neighbor that they looked at. If they rest on the next word's suggestion, that comes last.
-fn explain(grammar: Grammar, sentence: [Word], at: Size, next: Text?) -> Set<Text> {
-  asking = corrections.rules_behind(grammar, sentence, at, next)
+fn explain(context: Context) -> Set<Text> {
+  asking = context.rules_behind()
   conditions = asking.flat_map(rule => rule.conditions)
-  neighbors = conditions.flat_map(condition => copy condition.words_seen(sentence, at))
+  neighbors =
+    conditions.flat_map(condition => copy condition.words_seen(context.sentence, context.at))
   var reasons = Set.of(asking.map(cite))
-  for word in [sentence[at]] + neighbors {
+  for word in [context.word()] + neighbors {
     name = characters.without_invisibles(word.token.text)  // so that no two lines look the same
     for removal in word.removed {
-      reasons.add("{name} is {describe_removal(removal, grammar.rules)}")
+      reasons.add("{name} is {describe_removal(removal, context.grammar.rules)}")
     }
   }
 
-  if next is some(corrected) and conditions.any(condition => condition.verb == :begins) {
-    reasons.add("with {change(sentence[at + 1], corrected)}")
+  if context.next_suggestion is some(corrected)
+      and conditions.any(condition => condition.verb == :begins) {
+    reasons.add("with {change(context.sentence[context.at + 1], corrected)}")
   }
 
   reasons
