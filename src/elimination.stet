@@ -136,6 +136,8 @@ spec fn is_after_rules(all_rules: [Rule], count: Size, before: [Word], now: [Wor
   }
 }
 
+// An `any` over Int only covers 64 bits, but a field of a `spec data` has no limit. So with this,
+// `run` needn't prove that its number of rounds would fit in an Int.
 spec data Rounds { count: Int }
 
 spec fn is_after_rounds(all_rules: [Rule], count: Int, before: [Word], now: [Word]) -> Bool {
@@ -156,18 +158,17 @@ spec fn is_accounted_for(all_rules: [Rule], before: [Word], now: [Word]) -> Bool
   now.size == before.size and every at in 0..now.size {
     (every reading: Reading { now[at].has_had(reading) == before[at].has_had(reading) })
       and every removal in now[at].removed {
-        before[at].removed.has(removal)
-          or (removal.cause is :rule(_) and is_true_of(now[at], removal, all_rules))
+        before[at].removed.has(removal) or is_due_to_rule(now[at], removal, all_rules)
       }
   }
 }
 
-// The reading has gone, and it's put down to a rule that's against it or to a tag that it has.
-pub spec fn is_true_of(word: Word, removal: Removal, all_rules: [Rule]) -> Bool {
-  not word.readings.has(removal.reading) and match removal.cause {
-    :rule(index) => all_rules.get(index) is some(rule) and rule.rejects(removal.reading)
-    :without(tag) => removal.reading.entry.tags.has(tag)
-  }
+// The reading has gone, and it's put down to a rule that's against it.
+pub spec fn is_due_to_rule(word: Word, removal: Removal, all_rules: [Rule]) -> Bool {
+  not word.readings.has(removal.reading)
+    and removal.cause is :rule(index)
+    and all_rules.get(index) is some(rule)
+    and rule.rejects(removal.reading)
 }
 
 // Wherever the rule's conditions hold, it matches either all of a word's readings or none of them.

@@ -28,22 +28,22 @@ pub fn Grammar.new(
 }
 
 // The words of a sentence, with the readings that --without and then the rules leave them.
-pub fn Grammar.analyze(self, written: [Token], unwanted_tags: [Text] = []) -> List<Word> {
+pub fn Grammar.analyze(self, written: [Token], without_tags: [Text] = []) -> List<Word> {
   claim elimination.is_after_run(
     @rules,
-    without.apply(unwanted_tags, words.look_up(written, @word_list)),
+    without.apply(without_tags, words.look_up(written, @word_list)),
     result,
   )
 
-  claim if unwanted_tags.is_empty() {
+  claim if without_tags.is_empty() {
     elimination.is_after_run(@rules, words.look_up(written, @word_list), result)
   }
 
   claim every rule in @rules { elimination.is_spent(rule, result) }
   claim every word in result { is_faithful(word, self) }
-  claim every word in result { without.is_obeyed(unwanted_tags, word) }
+  claim every word in result { without.is_obeyed(without_tags, word) }
 
-  var sentence = without.apply(unwanted_tags, words.look_up(written, @word_list))
+  var sentence = without.apply(without_tags, words.look_up(written, @word_list))
   elimination.run(@rules, edit sentence)
   sentence
 }
@@ -57,5 +57,8 @@ pub spec fn is_faithful(word: Word, grammar: Grammar) -> Bool {
     word.has_had(reading) == words.is_allowed(reading, word.token, grammar.word_list)
   })
     and (word.removed.is_empty() or not word.is_unknown())
-    and every removal in word.removed { elimination.is_true_of(word, removal, grammar.rules) }
+    and every removal in word.removed {
+      elimination.is_due_to_rule(word, removal, grammar.rules)
+        or without.is_due_to_tag(word, removal)
+    }
 }

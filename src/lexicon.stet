@@ -172,13 +172,12 @@ pub fn Lexicon.readings(self, written: Str) -> List<Reading> {
   listed.filter(reading => not reading.entry.needs_capital or capitals.has_capital(written))
 }
 
-// Whether a rule may name this tag.
-pub fn Lexicon.has_tag(self, tag: Str) -> Bool {
-  tag == fixed_tag or tag == punctuation_tag or @lists_tag(tag)
+// The two built-in tags count, even if no line of the list has them.
+pub fn Lexicon.rules_may_name_tag(self, tag: Str) -> Bool {
+  tag == fixed_tag or tag == punctuation_tag or @has_entry_tagged(tag)
 }
 
-// Whether a line of the list has this tag.
-pub fn Lexicon.lists_tag(self, tag: Str) -> Bool {
+pub fn Lexicon.has_entry_tagged(self, tag: Str) -> Bool {
   claim result == any entry in @entries { entry.tags.has(tag) }
 
   @tags.has(tag)

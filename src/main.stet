@@ -10,7 +10,8 @@ import ./mutations
 import ./normalize
 import ./report
 import ./rules
-import ./tokens { Token }
+import ./tokens
+import ./words { Word }
 
 // Checks the initial mutations in Welsh articles against the editors' own rules.
 // Both commands take --without TAG, which leaves out the readings that have that tag.
@@ -21,13 +22,13 @@ type Command =
 data Inputs {
   grammar: cli.File,         // the folder with alphabet.txt, mutations.txt, words.txt and rules.txt
   articles: List<cli.File>,  // plain text in UTF-8; standard input if there are none
-  without: List<Text>,       // first remove the readings with this tag, unless a word has no others
+  without_tags: List<Text>,  // first remove the readings with this tag, unless a word has no others
 }
 
 Command is cli.Cli
 
 Inputs is cli.Cli {
-  grammar as "GRAMMAR", articles as "ARTICLE", without as "--without TAG"
+  grammar as "GRAMMAR", articles as "ARTICLE", without_tags as "--without TAG"
 }
 
 type BadInput { message: Text }
@@ -56,13 +57,14 @@ fn load_grammar(folder: cli.File) -> Grammar {
   Grammar(changes, word_list, all_rules)
 }
 
-fn unwanted_tags(without: [Text], grammar: Grammar) -> List<Text> {
-  tags = without.map(tag => normalize.name(tag))
-  if tags.first_where(tag => not grammar.word_list.lists_tag(tag)) is some(unlisted) {
+fn parse_without_tags(typed: [Text], grammar: Grammar) -> List<Text> {
+  without_tags = typed.map(tag => normalize.name(tag))
+  if without_tags.first_where(tag => not grammar.word_list.has_entry_tagged(tag))
+      is some(unlisted) {
     fail BadInput { message: "--without: no line of the word list has the tag '{unlisted}'" }
   }
 
-  tags
+  without_tags
 }
 
 // Passes on each article's name and text.
@@ -73,18 +75,22 @@ fn each_article(articles: [cli.File], handle: fn(Str, Str) fails io.Error) {
   }
 }
 
-fn print_each_sentence(articles: [cli.File], describe: fn(Str, [Token]) -> Text) {
-  io.with_stdout(print => each_article(articles, (name, article) => {
-    tokens.each_sentence(article, sentence => print(describe(name, sentence)))
+// Loads the grammar, and prints what `describe` says of each sentence once the rules have run on
+// it.
+fn print_report(inputs: Inputs, describe: fn(Str, [Word], Grammar) -> Text) {
+  grammar = load_grammar(inputs.grammar)
+  without_tags = parse_without_tags(inputs.without_tags, grammar)
+  io.with_stdout(print => each_article(inputs.articles, (name, article) => {
+    tokens.each_sentence(article, written => {
+      print(describe(name, grammar.analyze(written, without_tags), grammar))
+    })
   }))
 }
 
 fn check(inputs: Inputs) -> u8 {
-  grammar = load_grammar(inputs.grammar)
-  unwanted = unwanted_tags(inputs.without, grammar)
   var totals = report.Totals {}
-  print_each_sentence(inputs.articles, (name, sentence) => {
-    report.suggestions(name, grammar.analyze(sentence, unwanted), grammar, edit totals)
+  print_report(inputs, (name, sentence, grammar) => {
+    report.suggestions(name, sentence, grammar, edit totals)
   })
 
   code: u8 = if totals.suggestions > 0 { suggestions_code } else { 0 }
@@ -92,12 +98,7 @@ fn check(inputs: Inputs) -> u8 {
 }
 
 fn show_readings(inputs: Inputs) -> u8 {
-  grammar = load_grammar(inputs.grammar)
-  unwanted = unwanted_tags(inputs.without, grammar)
-  print_each_sentence(inputs.articles, (name, sentence) => {
-    report.readings(name, grammar.analyze(sentence, unwanted), grammar.rules)
-  })
-
+  print_report(inputs, (name, sentence, grammar) => report.readings(name, sentence, grammar.rules))
   0
 }
 

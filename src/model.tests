@@ -105,10 +105,10 @@ fn Model.try_each_rule(edit self) {
   }
 }
 
-fn Model.new(language: Language, rules: [Rule], without: [Text], sentence: [Item]) -> Model {
+fn Model.new(language: Language, rules: [Rule], without_tags: [Text], sentence: [Item]) -> Model {
   words = sentence.map(item => Word { item, readings: language.readings(item) })
   var model = Model { language, rules, words }
-  for tag in without { model.leave_out(tag) }
+  for tag in without_tags { model.leave_out(tag) }
   loop {
     before = copy model.words
     model.try_each_rule()
@@ -232,10 +232,10 @@ fn Model.print(self, edit output: Output) {
   }
 }
 
-fn real_output(grammar: Grammar, without: [Text], article: Article) -> Output {
+fn real_output(grammar: Grammar, without_tags: [Text], article: Article) -> Output {
   var output = Output {}
   tokens.each_sentence(article.text, written => {
-    sentence = grammar.analyze(written, without)
+    sentence = grammar.analyze(written, without_tags)
     output.readings += drawn.visible(report.readings("in", sentence, grammar.rules))
     output.check += drawn.visible(report.suggestions("in", sentence, grammar, edit output.totals))
   })
@@ -251,16 +251,16 @@ fn compare(seed: u64, has_swaps: Bool = false, tag_count: Size = 0) -> Output {
   book = drawn_rules.rulebook(edit rng, language, has_swaps)
   article = drawn.article(edit rng, language)
   tags = language.entries.flat_map(entry => entry.tags)
-  without = List.filled_by(tag_count, _ => drawn.pick(edit rng, tags))
+  without_tags = List.filled_by(tag_count, _ => drawn.pick(edit rng, tags))
   for sentence in article.sentences {
-    Model(language, book.rules, without, sentence).print(edit expected)
+    Model(language, book.rules, without_tags, sentence).print(edit expected)
   }
 
   grammar = samples.grammar_in(edit rng, language, book.file, article.line_end)
-  found = real_output(grammar, without, article)
+  found = real_output(grammar, without_tags, article)
   if found != expected {
     files = [language.alphabet_file(), language.mutations_file(), language.words_file(), book.file]
-    Console.print("{files.join("\n")}\nwithout {without}\n{article.text}")
+    Console.print("{files.join("\n")}\nwithout {without_tags}\n{article.text}")
   }
 
   expect found == expected

@@ -64,7 +64,7 @@ pub fn Vocabulary.define_set(edit self, line: Line) {
   }
 
   name = line.name(line.fields[1])
-  if @sets.has(name) or @changes.has(name) or @word_list.has_tag(name) {
+  if @sets.has(name) or @changes.has(name) or @word_list.rules_may_name_tag(name) {
     fail line.mistake("the name '{name}' is taken")
   }
 
@@ -122,7 +122,7 @@ fn Vocabulary.feature(self, line: Line, text: Str) -> Feature {
 
   name = normalize.name(text)
   if @changes.has(name) { return :mutation(name) }
-  if @word_list.has_tag(name) { return :tag(name) }
+  if @word_list.rules_may_name_tag(name) { return :tag(name) }
   fail line.mistake("'{text}' isn't a tag, a mutation or an earlier set")
 }
 

@@ -61,11 +61,15 @@ spec fn is_accounted_for(tags: [Text], before: Word, now: Word) -> Bool {
   (every reading: Reading { now.has_had(reading) == before.has_had(reading) })
     and every removal in now.removed {
       before.removed.has(removal)
-        or (not now.readings.has(removal.reading)
-          and removal.cause is :without(tag)
-          and tags.has(tag)
-          and removal.reading.entry.tags.has(tag))
+        or (is_due_to_tag(now, removal) and removal.cause is :without(tag) and tags.has(tag))
     }
+}
+
+// The reading has gone, and it's put down to a tag that it has.
+pub spec fn is_due_to_tag(word: Word, removal: Removal) -> Bool {
+  not word.readings.has(removal.reading)
+    and removal.cause is :without(tag)
+    and removal.reading.entry.tags.has(tag)
 }
 
 // A reading with a given tag only stays if all the others have it too, and no other tag is cited.
