@@ -1,5 +1,6 @@
 import random
 import ./drawn
+import ./drawn_grammar
 import ./drawn_rules
 import ./samples
 import ./tokens { Token }
@@ -119,9 +120,9 @@ test "one swap can bring on the one before it, or prevent it" {
 
 test "each 'begins' still holds when the corrected words are looked up afresh" (seed: u64) {
   var rng = random.new(seed), language = drawn.language(edit rng)
-  language.add_forms(edit rng)
+  drawn.add_forms(edit rng, edit language)
   book = drawn_rules.rulebook(edit rng, language, has_swaps: true)
-  grammar = samples.grammar_in(edit rng, language, book.file, "\n")
+  grammar = drawn_grammar.parse(edit rng, language, book.file, "\n")
   article = List.filled_by(10, _ => drawn.article(edit rng, language).text).join("\n\n")
   tokens.each_sentence(article, written => {
     sentence = grammar.analyze(written)

@@ -2,28 +2,7 @@
 // model, and as the text of its files, for the real code. Nothing here calls the real code.
 import random { Rng }
 import unicode
-
-pub data Language {
-  letters: List<Text>,
-  mutations: List<Text>,
-  cells: Map<(Text, Text), Text>,  // by letter and mutation
-  entries: List<Entry>,
-}
-
-pub data Entry { word: Text, tags: List<Text>, needs_capital: Bool = false }
-
-pub type Style = lower | capital | headline
-
-// A word or a mark, and where it is in its article.
-pub data Item {
-  plain: Text,
-  style: Style,
-  is_mark: Bool,
-  line: Int,
-  column: Int,
-  follows_space: Bool,
-  is_half: Bool = false,  // of a word whose halves are apart
-}
+import ./model/lookup { Entry, Item, Language, Style }
 
 pub data Article {
   line_end: Text,
@@ -78,14 +57,14 @@ fn entries(edit rng: Rng) -> List<Entry> {
 }
 
 // Gives some words another form, which has most of their readings, with the tags in any order.
-pub fn Language.add_forms(edit self, edit rng: Rng) {
+pub fn add_forms(edit rng: Rng, edit language: Language) {
   for _ in 0..1 + rng.below(4) {
-    original = pick(edit rng, @entries).word
+    original = pick(edit rng, language.entries).word
     word: Text = pick(edit rng, ["a", "ac", "gan", "ngan", "chan", "dan-lan", "ŵn", "kan", "'r"])
-    for entry in @entries.filter(entry => entry.word == original) {
+    for entry in language.entries.filter(entry => entry.word == original) {
       var form = Entry { word, tags: entry.tags, needs_capital: word != "'r" and rng.chance(0.1) }
       rng.shuffle(edit form.tags)
-      if rng.chance(0.9) { @entries.push(form) }
+      if rng.chance(0.9) { language.entries.push(form) }
     }
   }
 }
@@ -97,15 +76,17 @@ fn tags(edit rng: Rng) -> List<Text> {
   found
 }
 
-pub fn Language.alphabet_file(self) -> Text { @letters.join(" ") }
+pub fn alphabet_file(language: Language) -> Text { language.letters.join(" ") }
 
-pub fn Language.mutations_file(self) -> Text {
-  var file = "letter {@mutations.join(" ")}\n"
-  for letter in @letters {
-    row: List<Text> = @mutations.map(mutation => match @cells.get((letter, mutation)) {
-      none => "."
-      some(cell) => if cell.is_empty() { "(drop)" } else { "{cell}" }
-    })
+pub fn mutations_file(language: Language) -> Text {
+  var file = "letter {language.mutations.join(" ")}\n"
+  for letter in language.letters {
+    row: List<Text> = language.mutations.map(
+      mutation => match language.cells.get((letter, mutation)) {
+        none => "."
+        some(cell) => if cell.is_empty() { "(drop)" } else { "{cell}" }
+      }
+    )
 
     if row.any(cell => cell != ".") { file += "{letter} {row.join(" ")}\n" }
   }
@@ -113,9 +94,9 @@ pub fn Language.mutations_file(self) -> Text {
   file
 }
 
-pub fn Language.words_file(self) -> Text {
+pub fn words_file(language: Language) -> Text {
   var file = ""
-  for entry in @entries {
+  for entry in language.entries {
     style: Style = if entry.needs_capital { :capital } else { :lower }
     file += "{style.write(entry.word)} {entry.tags.join(" ")}\n"
   }
@@ -148,36 +129,6 @@ fn retyped(edit rng: Rng, char: Char) -> Text {
     else => "{char}"
   }
 }
-
-pub fn Language.first_letter(self, word: Str) -> Text? {
-  for size in [2, 1] {
-    start = unicode.first_graphemes(word, size)
-    if @letters.has(start) { return start }
-  }
-
-  none
-}
-
-// What the table makes of a word, whether or not the word is fixed.
-pub fn Language.mutated(self, word: Str, mutation: Str) -> Text {
-  letter = @first_letter(word) else return word
-  cell = @cells.get((letter, mutation)) else return word
-  mutated = cell + word.trim_prefix(letter)
-  if mutated.is_empty() { word } else { mutated }
-}
-
-pub fn Style.write(self, plain: Str) -> Text {
-  first = unicode.first_graphemes(plain, 1)
-  styled: Text = match self {
-    :lower => plain
-    :capital => unicode.upper(first) + plain[first.size..]
-    :headline => unicode.upper(plain)
-  }
-
-  styled.replace("'", "’")
-}
-
-pub fn Item.typed(self) -> Text { @style.write(@plain) }
 
 pub fn article(edit rng: Rng, language: Language) -> Article {
   var drawn = Article { line_end: line_end(edit rng) }
@@ -326,38 +277,4 @@ fn Article.write(edit self, edit rng: Rng, text: Str) {
       @column += 1
     }
   }
-}
-
-// One way to read a word.
-pub data Reading { entry: Entry, mutation: Text }
-
-pub fn Language.spelled(self, entry: Entry, mutation: Str) -> Text {
-  if entry.tags.has("fixed") { entry.word } else { @mutated(entry.word, mutation) }
-}
-
-// Tries every line of the word list under every mutation.
-pub fn Language.readings(self, item: Item) -> List<Reading> {
-  if item.is_half { return [] }
-  if item.is_mark {
-    return [
-      Reading { entry: Entry { word: item.plain, tags: ["punctuation"] }, mutation: "radical" },
-    ]
-  }
-
-  var found = List<Reading>()
-  for entry in @entries.filter(entry => not entry.needs_capital or item.style != :lower) {
-    if entry.word == item.plain {
-      found.push_unique(Reading { entry, mutation: "radical" })
-    } else {
-      for mutation in @mutations.filter(mutation => @spelled(entry, mutation) == item.plain) {
-        found.push_unique(Reading { entry, mutation })
-      }
-    }
-  }
-
-  found
-}
-
-pub fn Reading.shown(self) -> Text {
-  "\"{@entry.word}\" {@entry.tags.join(" ")} {@mutation}".trim_suffix(" radical")
 }

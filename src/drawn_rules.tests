@@ -1,6 +1,7 @@
 // Random rules for the model's tests, as plain data and as the text of their file.
 import random { Rng }
-import ./drawn { Language, pick }
+import ./drawn { pick }
+import ./model/lookup { Language }
 
 pub type Choice =
   | tag(Text)

@@ -1,7 +1,9 @@
+// Compares the sentences that the rules start from with the slow model's. model/comparison.tests
+// only sees the reports, which don't list where each sentence ends, or a mark's place and reading.
 import random
 import unicode
 import ./drawn
-import ./samples
+import ./drawn_grammar
 
 test "in any language, an article's words are found with all their readings" (seed: u64) {
   var rng = random.new(seed)
@@ -12,7 +14,7 @@ test "in any language, an article's words are found with all their readings" (se
   }))
 
   line_end = drawn.line_end(edit rng)
-  grammar = samples.grammar_in(edit rng, language, "", line_end)
+  grammar = drawn_grammar.parse(edit rng, language, "", line_end)
   var found = List<List<(Text, Int, Int, List<Text>)>>()
   tokens.each_sentence(article.text, written => {
     found.push(grammar.analyze(written).map(word => {

@@ -1,7 +1,5 @@
 // A little Welsh for the other tests to share.
-import random { Rng }
 import ./alphabet
-import ./drawn { Language }
 import ./grammar { Grammar }
 import ./lexicon { Lexicon }
 import ./mutations { Table }
@@ -68,12 +66,4 @@ pub fn grammar_of(rules_file: Str) -> Grammar {
 pub fn remaining(text: Str, rules_file: Str = "", without_tags: [Text] = []) -> Text {
   left = grammar_of(rules_file).analyze(sentence(text).map(word => word.token), without_tags)
   left.map(word => word.readings.map(reading => reading.entry.tags[0]).join("/")).join(" ")
-}
-
-pub fn grammar_in(edit rng: Rng, language: Language, rules_file: Str, line_end: Str) -> Grammar {
-  letters = alphabet.parse(drawn.as_edited(edit rng, language.alphabet_file(), line_end))
-  cells = mutations.parse(drawn.as_edited(edit rng, language.mutations_file(), line_end), letters)
-  listed = lexicon.parse(drawn.as_edited(edit rng, language.words_file(), line_end), cells)
-  all_rules = rules.parse(drawn.as_edited(edit rng, rules_file, line_end), cells, listed)
-  Grammar(cells, listed, all_rules)
 }

@@ -1,18 +1,14 @@
-// Compares all that the commands print with a slow model, on random grammars and articles. The
-// model is written from the spec and README.md, and calls nothing of the real code's.
-import random
+// A slow model of all that the commands print. It's written from the spec and README.md, and calls
+// nothing of the real code's. comparison.tests compares the two.
 import unicode
-import ./drawn { Article, Entry, Item, Language, Reading }
-import ./drawn_rules { Choice, Condition, Pattern, Rule }
-import ./grammar { Grammar }
-import ./report
-import ./samples
-import ./tokens
+import ../drawn_rules { Choice, Condition, Pattern, Rule }
+import ../report
+import ./lookup { Entry, Item, Language, Reading, Style }
 
 data Word { item: Item, readings: List<Reading>, losses: List<Text> = [], suggestion: Text? = none }
 
 // A sentence, as the rules have left it so far.
-data Model { language: Language, rules: List<Rule>, words: List<Word> }
+pub type Model { language: Language, rules: List<Rule>, words: List<Word> }
 
 type Outcome = matched | missed | edge | unknown
 
@@ -105,7 +101,12 @@ fn Model.try_each_rule(edit self) {
   }
 }
 
-fn Model.new(language: Language, rules: [Rule], without_tags: [Text], sentence: [Item]) -> Model {
+pub fn Model.new(
+  language: Language,
+  rules: [Rule],
+  without_tags: [Text],
+  sentence: [Item],
+) -> Model {
   words = sentence.map(item => Word { item, readings: language.readings(item) })
   var model = Model { language, rules, words }
   for tag in without_tags { model.leave_out(tag) }
@@ -169,7 +170,7 @@ fn Model.with_capitals(self, at: Int, swapped: Str, listed: [Entry]) -> Text {
   deciding = @words.get(if is_single_capital { at + 1 } else { at })
   if deciding?.item.style == :headline { return unicode.upper(swapped) }
   if item.style == :lower and listed.any(entry => not entry.needs_capital) { return swapped }
-  if swapped == "'r" { "'R" } else { drawn.Style.capital.write(swapped) }
+  if swapped == "'r" { "'R" } else { Style.capital.write(swapped) }
 }
 
 fn Model.reasons(self, at: Int) -> List<Text> {
@@ -208,9 +209,9 @@ fn Model.excerpt(self, at: Int) -> Text {
   text.trim()
 }
 
-data Output { readings: Text = "", check: Text = "", totals: report.Totals = report.Totals {} }
+pub data Output { readings: Text = "", check: Text = "", totals: report.Totals = report.Totals {} }
 
-fn Model.print(self, edit output: Output) {
+pub fn Model.print(self, edit output: Output) {
   for at, word in @words {
     if word.item.is_mark { continue }
     heading = "in:{word.item.line}:{word.item.column}: {word.item.typed()}"
@@ -230,91 +231,4 @@ fn Model.print(self, edit output: Output) {
     output.check += "{heading} -> {right}\n  {@excerpt(at)}\n"
     for reason in @reasons(at) { output.check += "  {reason}\n" }
   }
-}
-
-fn real_output(grammar: Grammar, without_tags: [Text], article: Article) -> Output {
-  var output = Output {}
-  tokens.each_sentence(article.text, written => {
-    sentence = grammar.analyze(written, without_tags)
-    output.readings += drawn.visible(report.readings("in", sentence, grammar.rules))
-    output.check += drawn.visible(report.suggestions("in", sentence, grammar, edit output.totals))
-  })
-
-  output
-}
-
-// Returns what both printed.
-fn compare(seed: u64, has_swaps: Bool = false, tag_count: Size = 0) -> Output {
-  var rng = random.new(seed), expected = Output {}
-  var language = drawn.language(edit rng)
-  if has_swaps { language.add_forms(edit rng) }
-  book = drawn_rules.rulebook(edit rng, language, has_swaps)
-  article = drawn.article(edit rng, language)
-  tags = language.entries.flat_map(entry => entry.tags)
-  without_tags = List.filled_by(tag_count, _ => drawn.pick(edit rng, tags))
-  for sentence in article.sentences {
-    Model(language, book.rules, without_tags, sentence).print(edit expected)
-  }
-
-  grammar = samples.grammar_in(edit rng, language, book.file, article.line_end)
-  found = real_output(grammar, without_tags, article)
-  if found != expected {
-    files = [language.alphabet_file(), language.mutations_file(), language.words_file(), book.file]
-    Console.print("{files.join("\n")}\nwithout {without_tags}\n{article.text}")
-  }
-
-  expect found == expected
-  found
-}
-
-test "the checker agrees with the model" (seed: u64) { _ = compare(seed) }
-
-// This fails if the drawing is changed so that the model has little left to check.
-test "it agrees on plenty of removals, corrections and explanations" {
-  set_time_limit(120s)
-  var removals = 0, corrections = 0, explained = 0
-  for seed in 0..2_000 {
-    output = compare(u64(seed))
-    removals += output.readings.count("  not ")
-    corrections += output.totals.suggestions
-    explained += output.check.count(" is not ")
-  }
-
-  expect removals > 2_000 and corrections > 500 and explained > 250
-}
-
-test "the checker agrees with the model on swaps" (seed: u64) { _ = compare(seed, has_swaps: true) }
-
-test "it agrees on plenty of swaps" {
-  set_time_limit(120s)
-  var swaps = 0, linked = 0
-  for seed in 0..2_500 {
-    output = compare(u64(seed), has_swaps: true)
-    swaps += output.check.count("\n  write-")
-    linked += output.check.count("\n  with ")
-  }
-
-  expect swaps > 1_000 and linked > 100
-}
-
-type TagCount = Int where 1 <= it <= 5
-
-test "the checker agrees with the model on --without" (
-  seed: u64,
-  has_swaps: Bool,
-  count: TagCount,
-) {
-  _ = compare(seed, has_swaps, count)
-}
-
-test "it agrees on plenty of readings that are left out" {
-  set_time_limit(120s)
-  var left_out = 0, explained = 0
-  for seed in 0..1_500 {
-    output = compare(u64(seed), has_swaps: seed % 2 == 0, tag_count: 1 + seed % 3)
-    left_out += output.readings.count("by --without")
-    explained += output.check.count("by --without")
-  }
-
-  expect left_out > 3_000 and explained > 300
 }
