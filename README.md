@@ -1,56 +1,88 @@
 # treiglo
 
-Checks the initial mutations in Welsh articles against the editors' own rules. It gives each word
-every reading that the word list allows, removes the unlikely ones by their neighbors, and suggests
-a correction where all that remain call for it. It never changes a file.
+treiglo is a command that proofreads Welsh articles for a community paper. In Welsh, a word's first
+letter can change depending on what comes before it, so that *cath* (cat) becomes *y gath* (the cat).
+Such a change is called a **mutation**, and it's easy to get wrong. treiglo checks an article's mutations
+against the editors' own rules, and prints the corrections that it suggests. It never changes a file.
 
-    stet build                                # writes tmp/main
-    tmp/main check welsh sample.txt           # suggests corrections
-    echo "i'r gân" | tmp/main readings welsh  # shows each word's readings, and what removed any
+The right mutation often depends on which word is meant. A **reading** is one way to understand a written
+word: a word from the editors' list, its tags (such as `noun`), and the mutation that it shows. For
+example, *cân* has two readings, since it can be a noun (song) or a verb (sings). treiglo gives each word
+all of its readings, and then removes those that the rules find unlikely beside its neighbors. It only
+suggests a correction if every reading that remains calls for it, and it leaves unknown words alone.
 
-Both commands take a grammar folder, and then UTF-8 text files or else standard input. Here's one of
-the sample's four slips, with the rule that asks for the change and the one that settled the reading:
+## Checking an article
 
+Run `stet build` in this folder, which writes the program to tmp/main. Then give the `check` command a
+grammar and any number of articles. A **grammar** is a folder that holds the editors' alphabet, table of
+mutations, word list and rules. An article is a plain text file in UTF-8, and standard input is read if
+you name none. This example checks [sample.txt](sample.txt) with the sample grammar in [welsh/](welsh):
+
+    $ tmp/main check welsh sample.txt
+    sample.txt:1:10: BANGOR -> FANGOR
+      CROESO I [BANGOR]
+      after-preposition (rules.txt:50): This preposition takes the soft mutation.
+      I is not "i" pronoun fixed, by prep-before-place (rules.txt:15)
     sample.txt:3:7: cân -> gân
       Mae'r [cân] newydd yn dda,
       feminine-noun (rules.txt:37): A feminine singular noun softens after the article.
       cân is not "cân" verb, by noun-after-article (rules.txt:8)
+    sample.txt:4:14: Llanelli -> Lanelli
+      Daeth Mair o [Llanelli] gyda'i tad hi
+      after-preposition (rules.txt:50): This preposition takes the soft mutation.
+      o is not "o" pronoun masc fixed, by prep-before-place (rules.txt:15)
+    sample.txt:4:30: tad -> thad
+      o Llanelli gyda'i [tad] hi a'i chwaer
+      after-her (rules.txt:66): "Ei" (her) takes the aspirate mutation.
+      'i is not "'i" his fixed, by her-with-echo (rules.txt:31)
+    4 suggestions in 30 words (1 unknown)
 
-Both reports leave out invisible direction marks (U+061C, U+200E, U+200F, U+202A to U+202E, and U+2066
-to U+2069) where they quote an article or give a suggestion. Columns still count them.
+Each suggestion begins with its file, line and column, and quotes the words around it. Then it gives the
+rules that ask for the change, and any readings that were removed on the way.
 
-The exit code is 1 if there are suggestions, 2 if a file can't be read or the grammar or command line
-has a mistake, and otherwise 0.
+The exit code is 1 if there are suggestions. It's 2 if a file can't be read, or if the grammar or the
+command line has a mistake. Otherwise it's 0.
 
-It has these limits:
-- An apostrophe at a word's edge is always a quotation mark, or the title *'Y Gath'* would be read as
-  "my cat". So the spoken *'y nghath* is read as *y nghath*, and wrongly corrected to *gath*.
-- A link or a mail address is left alone, even if it wraps at its hyphens. One that's broken anywhere
-  else, or has a blank line or a quoted mail's `> ` after the hyphen, stays in pieces, and a piece may
-  be wrongly corrected.
-- If a line ends in half a word that doesn't go on at the start of the next, as in quoted mail, both
-  that half and the article's next word are unknown. So a writer who ends a line with a hyphen for a
-  dash may miss a suggestion.
-- Very long sentences are slow. Time grows with the square of a run of words that a rule skips or
-  settles one by one, and with the cube if both happen. With the sample grammar, 20,000 adjectives in
-  a row take several seconds.
+## Seeing how words are read
+
+The `readings` command takes the same arguments. It shows the readings that each word kept, and what
+removed the others, which helps when a suggestion is wrong or missing.
+
+    $ echo "i'r gân heno" | tmp/main readings welsh
+    stdin:1:1: i
+      "i" prep fixed
+      "i" pronoun fixed
+    stdin:1:2: 'r
+      "'r" article fixed
+    stdin:1:5: gân
+      "cân" noun fem soft
+      not "cân" verb soft, by noun-after-article (rules.txt:8)
+    stdin:1:9: heno
+      unknown
 
 ## Leaving readings out
 
-One word list can serve both the news and the poetry page. If it has `cân verb literary` beside the
-noun, that verb hides the slip in *dwy cân*. So both commands take `--without TAG`:
+A rare reading can hide a slip. *Dwy cân* (two songs) should be *dwy gân*, but it's left alone while *cân*
+might be a verb. So both commands take `--without TAG`, which removes the readings that have that tag.
 
-    tmp/main check --without literary our-grammar news.txt
+    $ echo "dwy cân" | tmp/main check welsh
+    0 suggestions in 2 words (0 unknown)
+    $ echo "dwy cân" | tmp/main check --without verb welsh
+    stdin:1:5: cân -> gân
+      dwy [cân]
+      after-two (rules.txt:79): "Dau", "dwy" and "neu" take the soft mutation.
+      cân is not "cân" verb, by --without verb
+    1 suggestion in 2 words (0 unknown)
 
-It removes the readings that have the tag, in every article, before any rule is tried. The rules work
-on what's left, for neighbors too, and may still name the tag. Both reports show these removals where
-they'd show a rule's, and before the word's others:
+In this way, one word list can serve both the news and the poetry page. Give the poets' readings a tag
+such as `literary`, and check the news with `--without literary`.
 
-    cân is not "cân" verb literary, by --without literary
+The option acts in every article, before any rule is tried. The rules work on what's left, for neighbors
+too, and may still name the tag. Both reports show these removals where they'd show a rule's, and before
+the word's others. A word never loses its last reading, so if all that it has left have the tag, it keeps
+them all.
 
-A word never loses its last reading, so if all that it has left have the tag, it keeps them all.
-
-You can give the option several times. They act in that order, and repeating a tag changes nothing.
+You can give the option several times. The tags act in that order, and repeating one changes nothing.
 A tag that's on no line of the word list is a mistake, and no report is printed.
 
 ## Writing a grammar
@@ -66,13 +98,15 @@ after `--without`. But capitals matter, and `llen` isn't `llên`.
 with `c`.
 
 **mutations.txt** says what a first letter becomes. You name the columns, and `.` means no change.
+A `(drop)` removes the letter, unless it's the word's only one.
 
     letter  soft    nasal  aspirate
     c       g       ngh    ch
     g       (drop)  ng     .
 
 **words.txt** has a line for each reading: the unmutated word, and then tags of your choosing. The
-tag `fixed` means that it never mutates. An ending such as `'r` is split off the word before it.
+tag `fixed` means that it never mutates. A listed ending such as `'r` is split off a word that's
+unknown as a whole.
 
     cân   noun fem
     cân   verb
@@ -105,7 +139,8 @@ hold. What follows `because` is printed with the rule.
 
 The `keep` and `discard` rules run in order, each from left to right, again and again until nothing
 changes. One that would leave a word with no reading does nothing. Then the `write` and `expect`
-rules are tried, which remove no reading.
+rules are tried, which remove no reading. If two of those ask for different spellings of one reading,
+nothing is suggested.
 
 | Condition | When it holds |
 |-|-|
@@ -115,7 +150,8 @@ rules are tried, which remove no reading.
 | `if +1 begins PATTERN` | the next word begins with such a letter, once it's corrected (only in a `write` rule) |
 
 `-1` is the word before, `+2` the second after, and `0` the word itself. Add `skipping PATTERN` to
-look on past any words that match it. No condition holds of an unknown word.
+look on past any words that match it. If a word only may match, `is` and `cannot be` have to hold
+whether or not it's skipped, and `may be` one way or the other. No condition holds of an unknown word.
 
 A pattern is one or more of these, all of which must match. `a|b` is either, and `not a|b` neither.
 
@@ -152,11 +188,49 @@ written word is a single capital and the next is in capitals: *Y GARDD* gives *Y
 A `write` rule may swap an ending for a whole word, or the reverse, as `write "yr" for article` does in
 *mae'r afal*. The report only says `'r -> yr`, so the writer then has to mend the space.
 
+## Invisible characters
+
+Text that's pasted from mail or the web can have invisible marks that set the direction of writing
+(U+061C, U+200E, U+200F, U+202A to U+202E, and U+2066 to U+2069). Both reports leave them out where they
+quote an article or give a suggestion. Columns still count them. [NOTES.md](NOTES.md) has the finer rules
+on these and other characters.
+
+## Limits
+
+Some things in an article lead to a wrong suggestion, or hide a slip.
+- A label is read as a word, so the *A* of *tîm A yn* is taken for "and", and wrongly corrected to *Ac*.
+- A slip beside `/` is missed, as in `y cath/ci`, because the two words are taken for an address. So is
+  a slip inside `*…*`, as in `y *cath*`, because the mark stands between the word and its neighbor.
+- An apostrophe at a word's edge is always a quotation mark, or the title *'Y Gath'* would be read as
+  "my cat". So the spoken *'y nghath* is read as *y nghath*, and wrongly corrected to *gath*.
+- A link or a mail address is left alone, even if it wraps at its hyphens. If it has a line break anywhere
+  else, or a blank line or a quoted mail's `> ` after the hyphen, it stays in pieces, and a piece may be
+  wrongly corrected.
+- A word is broken if it ends a line with a hyphen and doesn't go on at the start of the next, as in
+  quoted mail. Both that half and the article's next word are then unknown. So a writer who ends a line
+  with a hyphen for a dash may miss a suggestion.
+
+Two slips in a grammar change the answers with no warning.
+- A phrase in the word list, such as `yn ôl prep`, is read as its first word, with the rest as tags.
+- If you comment out only a rule's heading, its conditions join the rule above.
+
+The option `--without` can mislead in two ways.
+- It can make a right word look like a slip. If the list has `ban noun fem literary` and `man noun masc`,
+  *y fan* passes, but with `--without literary` it gets `fan -> man`.
+- The options' order can matter, since a word keeps its last reading. If *tâl* is listed only as
+  `tâl noun masc rare` and `tâl verb literary`, then *dwy tâl* gets `tâl -> dâl` with
+  `--without literary --without rare`, and nothing the other way round.
+
+Very long sentences are slow. Time grows with the square of a run of words that a rule skips or settles
+one by one, and with the cube if both happen. With the sample grammar, 20,000 adjectives in a row take
+several seconds.
+
 ## What's proved, and what's tested
 
-These are proved for every grammar and sentence, in runs that don't crash or run out of memory. They're
-about the grammar and the words as the program has read them. Reading the files and printing the report
-are mostly only tested, as the last list says.
+Stet's compiler proves the statements in the next three lists for every grammar and sentence, in runs
+that don't crash or run out of memory. They're about the grammar and the words as the program has read
+them. Reading the files and printing the report are mostly only tested, as the last list says. You can
+check the proofs with `stet prove`, and run the tests with `stet test --scripts`.
 
 **Finding readings**
 - A word starts with every reading that the word list and the table allow, and no others. It's only
@@ -194,24 +268,28 @@ are mostly only tested, as the last list says.
 - The rules that are picked to explain a correction are just those that ask for it. There's always one.
 - The count of suggestions goes up by one for each corrected word.
 
-**Checked on every call:** giving a suggestion the writer's capitals and accents doesn't make it another
+**Checked on every call**
+
+The program checks that giving a suggestion the writer's capitals and accents doesn't make it another
 word. If it would, the plain spelling is used. This check comes before printing, and doesn't cover it.
 
-**Only tested:**
-- Splitting the four files into lines and fields, and reading the alphabet, the rules with their sets,
-  and the table, apart from `(drop)`. Nothing proves that a good file is accepted.
-- Splitting an article into sentences and words, joining a broken word or address, finding the halves
-  that can't be joined, and where an ending begins.
-- Which ways of typing count as the same word or name, what counts as a capital, that a mark has the tag
-  `punctuation`, and what one part of a pattern matches. The proofs take these from the code.
-- That a suggestion keeps the writer's capitals, and the rest of the word as it was typed.
-- A swapped word's capitals, and that the word after a `begins` is still known once it's corrected.
-- Reading `--without` from the command line, using it for every article, and refusing an unlisted tag.
-- The text of the report, which removals and `with` line it shows, and the exit code.
-- That no article can put a control character or a direction mark into a report.
+**Only tested**
+- The four files are divided into the right lines and fields. The alphabet, the rules with their sets,
+  and the table are read as described above, of which only `(drop)` is proved. Nothing proves that a good
+  file is accepted.
+- An article is divided into the right sentences and words. That includes joining a wrapped word or
+  address, finding the halves of a broken word, and finding where an ending begins.
+- The program knows which ways of typing are the same word or name, what a capital is, that a mark has
+  the tag `punctuation`, and what one part of a pattern matches. The proofs take these from the code.
+- A suggestion keeps the writer's capitals, and the rest of the word as it was typed.
+- A swapped word gets the right capitals, and the word after a `begins` is still known once it's corrected.
+- `--without` is read from the command line and used for every article, and an unlisted tag is refused.
+- A report has the right text, with the right removals and `with` line, and the exit code is right.
+- No article can put a control character or a direction mark into a report.
 
-src/model.tests compares both commands' reports with a separate slow model's, on thousands of random
-alphabets, tables, word lists, rules, options and articles. Those have every kind of line ending,
-broken words, invisible characters, comments, and names whose accents are typed in several ways.
-src/tokens.tests wraps random words and addresses at their hyphens, and expects the same words as on
-one line. test/run.sh runs the built tool on large inputs.
+The tests in src/commands/ run both commands, and have a file for each subject. Those in src/model/ compare
+both reports with a separate slow model's, on thousands of random alphabets, tables, word lists, rules,
+options and articles. These have every kind of line ending, wrapped and broken words, invisible characters,
+comments, and names whose accents are typed in several ways. src/tokens.tests wraps random words and
+addresses at their hyphens, and expects the same words as on one line. test/run.sh runs the built tool on
+large inputs.
