@@ -20,12 +20,15 @@ fn Passage.following(self) -> Passage { Passage { first_line: @first_line + @lin
 // Adds what's written on the next line, after an indent of so many characters.
 fn Passage.add_line(edit self, written: Str, indent: Size) {
   @line_starts.push(@shown.size)
-  var column = indent
-  for (at, char) in unicode.char_indices(written) {
-    column += 1
-    if characters.is_invisible(char) { continue }
-    @shown.push(char)
-    @places.push(Place { byte: @typed.size + at, column })
+  var place = Place { byte: @typed.size, column: indent + 1 }
+  for char in written.chars {
+    if not characters.is_invisible(char) {
+      @shown.push(char)
+      @places.push(place)
+    }
+
+    place.byte += char.utf8_size()
+    place.column += 1
   }
 
   @typed += written

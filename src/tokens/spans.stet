@@ -11,8 +11,8 @@ fn spans_in(chars: [Char]) -> List<Span> {
 
     // An address stays in one piece, so that no part of it is "corrected". A run is tried once.
     if not is_mark and start >= run_end {
-      run_end = unspaced_end(chars, start)
-      if chars[start..run_end].any(char => char is '@' | '/') { end = run_end }
+      run_end = unspaced_end(chars, end)
+      if chars[end..run_end].any(char => char is '@' | '/') { end = run_end }
     }
 
     if not chars[start].is_space() { found.push(Span { start, end, is_mark }) }
@@ -33,9 +33,9 @@ fn word_end(chars: [Char], start: Int) -> Int {
 }
 
 // Where the last word ends, of those that only have an address's marks between them.
-fn unspaced_end(chars: [Char], start: Int) -> Int {
-  var end = start + 1
-  for at in start + 1..chars.size {
+fn unspaced_end(chars: [Char], first_word_end: Int) -> Int {
+  var end = first_word_end
+  for at in first_word_end..chars.size {
     if is_word_char(chars[at]) {
       end = at + 1
     } else if not (chars[at] is '!'..='~' or is_joiner(chars[at])) {
